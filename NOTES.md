@@ -1,0 +1,34 @@
+# Notes
+
+## Open questions
+The brief is silent on these. Each has the answer that the app gives today.
+
+- **Is the expected audience a secret too?** Yes. It's kept with the costs, for the buyer alone.
+- **Can there be more than one buyer?** Yes. A buyer can make someone else a buyer, who then sees every cost. There's no other kind of admin, since whoever gives out roles could give themselves the costs.
+- **How large is a production run?** Just what would sell. There's no minimum order, unsold stock or tax.
+- **What's the best price if every price loses money?** The one that loses least, of those at which somebody would buy. It's shown as the smallest loss, and isn't recommended.
+- **Is an answer of 0 a price?** No. It's refused, and staff are pointed to "No interest".
+
+## Rules that always hold
+Who may see and do what:
+- Someone who isn't signed in sees nothing of the shop. Nobody joins without the buyer's invitation.
+- Staff see every sample, its answers and its staircase, and report answers.
+- Only the buyer sees costs, audiences, or anything worked out from them: profits, best prices and break-even ranges.
+- Only the buyer adds, changes or deletes a sample or its costs, or manages people. The buyer can do all that staff can.
+
+Answers:
+- An answer is the most that one visitor would pay, or no interest at all. It's counted once, even if it has to be sent again.
+- An answer is saved under the name of whoever reported it, and only while its sample is on the counter.
+- Nobody rewrites an answer. Staff can remove their own while the sample is on the counter, and the buyer can remove any.
+- Every sample has costs, and no costs or answers outlive their sample.
+
+Figures:
+- A visitor counts as buying at every price up to and including their answer, so the staircase never rises.
+- Uninterested visitors buy at no price, and stay in the total.
+- Estimated profit is audience × (visitors who would buy ÷ visitors asked) × (price − unit cost) − setup cost.
+- No price at which somebody would buy earns more than the best price. Equal profits favor the lower price.
+- A price is in a break-even range exactly when somebody would buy at it and its profit is zero or more. There can be several ranges, with losses between them.
+
+## Other rules
+- Prices are compared by their exact profit. A profit is then shown rounded down to the cent, so a loss never looks like breaking even. Sales are shown to the nearest whole item.
+- A price is from 0.01 to 100,000, a unit cost from 0 to 100,000, a setup cost from 0 to 10,000,000, and an audience from 1 to 100,000,000.
