@@ -1,0 +1,58 @@
+// Estimates what a production run would earn, if its audience answers as those who were asked did.
+import ./costs { Costs }
+import ./demand { Demand }
+import ./money { Money, Price }
+
+// The profit in cents, times the number of visitors who were asked. That's a whole number, so the
+// claims compare prices by it without any rounding.
+pub spec fn exact_profit(demand: Demand, costs: Costs, price: Price) -> Int {
+  costs.audience * demand.buyers_at(price) * (price.units - costs.unit.units)
+    - costs.setup.units * demand.asked
+}
+
+// `buyers` are among those who were asked, and `sales` are to the whole audience.
+pub data Estimate { price: Price, buyers: Size, sales: Int, profit: Money }
+
+pub fn estimate(demand: Demand, costs: Costs, price: Price) -> Estimate {
+  // The profit is the exact one, rounded down to the cent.
+  claim if demand.asked > 0 {
+    0 <= exact_profit(demand, costs, price) - result.profit.units * demand.asked < demand.asked
+  }
+
+  // Selling at or below the unit cost never looks profitable.
+  claim if price <= costs.unit { result.profit.units <= -costs.setup.units }
+
+  buyers = demand.buyers_at(price)
+  if buyers == 0 {
+    return Estimate { price, buyers, sales: 0, profit: Money.units(-costs.setup.units) }
+  }
+
+  asked = i128(demand.asked)
+  scaled_sales = i128(costs.audience) * buyers
+  earned = (scaled_sales * (price.units - costs.unit.units)).floor_div(asked)
+  Estimate {
+    price,
+    buyers,
+    sales: Int((scaled_sales + asked / 2) / asked),
+    profit: Money.units(Int(earned) - costs.setup.units),
+  }
+}
+
+pub fn best_price(demand: Demand, costs: Costs) -> Price? {
+  claim (result is none) == (demand.interested() == 0)
+
+  // The buyer is never told to charge a price that nobody would pay.
+  claim if result is some(best) { demand.buyers_at(best) > 0 }
+
+  // No price that sells earns more, and equal profits favor the lower price.
+  claim if result is some(best) {
+    every other: Price {
+      lead = exact_profit(demand, costs, best) - exact_profit(demand, costs, other)
+      if other < best { lead > 0 } else { lead >= 0 or demand.buyers_at(other) == 0 }
+    }
+  }
+
+  // Profit climbs along each step, so only a step's own price can be the best. The audience and the
+  // setup cost are the same at every price, and `max_by` keeps the first of equals.
+  demand.steps.max_by(step => i128(step.buyers) * (step.price.units - costs.unit.units))?.price
+}
