@@ -1,0 +1,79 @@
+// Finds the prices at which a production run covers its costs. Profit climbs along each step of the
+// staircase and drops at its edge, so there can be several ranges, with losses between them.
+import ./costs { Costs }
+import ./demand { Demand, Step }
+import ./money { Money, Price }
+import ./profit { exact_profit }
+
+// Both ends are in the range.
+pub data PriceRange { low: Price, high: Price } where low <= high
+
+pub fn PriceRange.has(self, price: Price) -> Bool { @low <= price <= @high }
+
+spec fn breaks_even(demand: Demand, costs: Costs, price: Price) -> Bool {
+  demand.buyers_at(price) > 0 and exact_profit(demand, costs, price) >= 0
+}
+
+pub fn ranges(demand: Demand, costs: Costs) -> List<PriceRange> {
+  claim every price: Price {
+    result.any(range => range.has(price)) == breaks_even(demand, costs, price)
+  }
+
+  // The buyer is never told that a price below the unit cost breaks even.
+  claim every range in result { range.low >= costs.unit }
+
+  var found = List<PriceRange>()
+  for at in 0..demand.steps.size {
+    invariant every range in found { range.low >= costs.unit }
+    invariant every price: Price {
+      is_done = at > 0 and price <= demand.steps[at - 1].price
+      found.any(range => range.has(price)) == (is_done and breaks_even(demand, costs, price))
+    }
+
+    if range_on_step(demand, costs, at) is some(range) { join(edit found, range) }
+  }
+
+  found
+}
+
+// Returns the part of a step that breaks even, which always reaches the step's own price.
+fn range_on_step(demand: Demand, costs: Costs, at: Size) -> PriceRange? {
+  require at < demand.steps.size
+  claim if result is some(range) { range.low >= costs.unit }
+  claim every price: Price {
+    is_on_step = price <= demand.steps[at].price and (at == 0 or demand.steps[at - 1].price < price)
+    (result is some(range) and range.has(price))
+      == (is_on_step and breaks_even(demand, costs, price))
+  }
+
+  step = demand.steps[at]
+  step_start = if at == 0 { 1 } else { demand.steps[at - 1].price.units + 1 }
+  lowest = max(i128(step_start), margin_needed(costs, step.buyers, demand.asked) + costs.unit.units)
+  if lowest > step.price.units { return none }
+  PriceRange { low: Money.units(Int(lowest)), high: step.price }
+}
+
+// The cents that each sale has to earn to pay for the setup, rounded up.
+fn margin_needed(costs: Costs, buyers: Size, asked: Size) -> i128 {
+  require buyers > 0
+  claim result >= 0
+  claim every margin: Int {
+    (margin >= result) == (costs.audience * buyers * margin >= costs.setup.units * asked)
+  }
+
+  scaled_sales = i128(costs.audience) * buyers
+  (i128(costs.setup.units) * asked + scaled_sales - 1) / scaled_sales
+}
+
+// Adds a range, or extends the last one if there's no price between them.
+fn join(edit found: List<PriceRange>, range: PriceRange) {
+  claim every price: Price {
+    found.any(it => it.has(price)) == ((old found).any(it => it.has(price)) or range.has(price))
+  }
+
+  if found.last() is some(last) and last.high.units + 1 == range.low.units {
+    found[found.size - 1].high = range.high
+  } else {
+    found.push(range)
+  }
+}

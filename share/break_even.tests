@@ -1,0 +1,37 @@
+import ./demand { demand_of }
+
+fn written(demand: Demand, costs: Costs) -> List<Text> {
+  ranges(demand, costs).map(range => "{range.low} to {range.high}")
+}
+
+test "a range starts partway along a step, and runs on over the next" {
+  costs = Costs { setup: 100, unit: 2, audience: 100 }
+  expect written(demand_of([10, 20]), costs) == ["3.00 to 20.00"]
+}
+
+test "a steep drop splits the range in two" {
+  // 100 sales need a margin of 5, and 25 sales need one of 20.
+  costs = Costs { setup: 500, unit: 2, audience: 100 }
+  expect written(demand_of([10, 10, 10, 30]), costs) == ["7.00 to 10.00", "22.00 to 30.00"]
+}
+
+test "a profit of exactly zero breaks even, and a cent less doesn't" {
+  expect written(demand_of([10]), Costs { setup: 800, unit: 2, audience: 100 })
+    == ["10.00 to 10.00"]
+  expect written(demand_of([10]), Costs { setup: 800.01, unit: 2, audience: 100 }).is_empty()
+}
+
+test "a range's start is rounded up" {
+  expect written(demand_of([50]), Costs { setup: 100, unit: 0, audience: 3 }) == ["33.34 to 50.00"]
+}
+
+test "selling nothing doesn't count, even with no costs" {
+  free = Costs { setup: 0, unit: 0, audience: 100 }
+  expect written(demand_of([10], uninterested: 1), free) == ["0.01 to 10.00"]
+  expect written(demand_of([], uninterested: each(0, 2)), free).is_empty()
+}
+
+test "ranges are in order, with a gap between each two" (prices: List<Price>, costs: Costs) {
+  found = ranges(demand_of(prices), costs)
+  for at in 1..found.size { expect found[at - 1].high.units + 1 < found[at].low.units }
+}
