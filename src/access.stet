@@ -2,8 +2,10 @@
 // test the user themselves. Every account belongs to the shop, so a `User` is at least staff.
 import calls
 import server/backend { User }
+import server/private_rows { Private }
+import ../share/costs { Costs }
 import ./roles
-import ./state { Sample, State }
+import ./state { Costing, Sample, State }
 
 // Only `as_buyer` can make one of these, so a function that takes one can't be called for staff.
 pub check Buyer {}
@@ -20,4 +22,25 @@ pub fn as_buyer(user: User) -> Buyer {
 // Gives each sample with its id, newest first.
 pub fn samples(db: State, _user: User) -> List<(Text, Sample)> {
   db.samples.all().reversed().map(row => (row.key(), row.value()))
+}
+
+pub fn sample(db: State, _user: User, id: Str) -> Sample {
+  db.samples.get(id) else fail calls.not_found(no_such_sample)
+}
+
+const no_such_sample = "That sample isn't here. The buyer may have deleted it."
+
+// ## Costs
+
+// Costs belong to the role and not to one person, so they outlast a change of buyer.
+const costs_owner = "buyer"
+
+pub fn costs(db: State, _buyer: Buyer, sample_id: Str) -> Costs {
+  stored = db.costs.get(sample_id) else fail calls.not_found(no_such_sample)
+  stored.read(private_rows.read_as(costs_owner))?.costs
+    else panic("set_costs gives every row that owner")
+}
+
+pub fn set_costs(edit db: State, _buyer: Buyer, sample_id: Str, new_costs: Costs) {
+  db.costs.put(sample_id, Private(costs_owner, Costing { costs: new_costs }))
 }

@@ -1,9 +1,11 @@
 import server/access_test { Customer }
 import server/scenarios { anonymous }
 import server/two_worlds
+import ../share/costs { Costs }
 import ./account { joined, signed_in }
 import ./main { play }
 import ./people { invited }
+import ./samples { add_sample, details_for }
 
 // This finds each export by itself, and fails if one lets staff use what's the buyer's, or see or
 // change what's a colleague's and isn't listed here as shared.
@@ -13,6 +15,7 @@ test "each route keeps users apart" with scenarios {
     :shared("/_calls/account/join"),
     :shared("/_calls/reset/*"),
     :shared("/_calls/samples/list"),
+    :shared("/_calls/samples/one"),
   ])
 }
 
@@ -31,15 +34,34 @@ test "only the buyer can tell what someone's email address is" with scenarios {
   })
 }
 
+test "nothing that staff read or do depends on a sample's costs" with scenarios {
+  set_time_limit(5m)
+  two_worlds.run(play, worlds => {
+    (buyer, ann) = (signed_in("buyer"), joined("ann"))
+    profitable = details_for("Mug", Costs { setup: 10, unit: 1, audience: 9_000 })
+    ruinous = details_for("Mug", Costs { setup: 75_000, unit: 40, audience: 20 })
+    _ = worlds.secretly_either(
+      owner: buyer,
+      outsiders: [ann, anonymous()],
+      () => buyer.post_call(Server.samples.add(profitable)),
+      () => buyer.post_call(Server.samples.add(ruinous)),
+    )
+  })
+}
+
 // This is called for each of two users, on one server. What the test calls staff is our buyer.
 fn set_up_users(name: Str) -> Customer {
   (user, signed_out, buyer) = (joined(name), joined("old-{name}"), signed_in("buyer"))
   expect signed_out.post("/_calls/sign_out", "").status() == 204
   (leaver, leaver_id) = invited("left-{name}", :buyer)
+  _ = add_sample(buyer, "Mug")
   Customer {
     people: [user],
     staff: [copy buyer],
-    staff_only: ["/_calls/people/*", "/_calls/samples/add"],
+    staff_only: [
+      "/_calls/people/*",
+      "/_calls/samples/* except /_calls/samples/list /_calls/samples/one",
+    ],
     refused: [(signed_out, "/_calls/account/my_name")],
     leavers: [(leaver, buyer.new_call(Server.people.set_disabled(leaver_id, true)))],
   }

@@ -1,7 +1,9 @@
 // What the server saves, and the rules that every change has to follow.
 import server/members
+import server/private_rows { Private }
 import server/saved_state
 import server/store
+import ../share/costs { Costs }
 import ../share/product { Product }
 import ./roles { Role }
 
@@ -10,10 +12,16 @@ pub type UserName = Text
 
 pub data Sample { product: Product, is_on_counter: Bool = true }
 
+// The row is a type of its own, so that a field that's added to it isn't sent to the page.
+pub data Costing { costs: Costs }
+
 pub type State {
   // By user id. Show these to others, and not email addresses.
   pub names: store.Table<Text, UserName> = store.Table(),
   pub samples: store.Table<Text, Sample> = store.Table(),
+
+  // By sample id. Only `access.costs` can look inside these.
+  pub costs: store.Table<Text, Private<Costing>> = store.Table(),
 }
 
 pub State is store.Tables
@@ -38,14 +46,23 @@ pub State is saved_state.Stored {
 
   // This runs after every change. If a rule is broken, nothing is saved.
   fn rules(before: State, after: State, edit tx: saved_state.Tx) {
-    State { names, samples } = after
+    State { names, samples, costs } = after
     is_buyer = roles.is_buyer(tx.role)
 
     only_own_name = names.all_changes(before.names, (id, _, _) => id == tx.user_id)
     tx.guard_rule("only the buyer sets someone else's name", is_buyer or only_own_name)
 
     by_buyer = samples.all_changes(before.samples, (_, _, _) => is_buyer)
-    kept_samples = tx.keeps_rule("only the buyer changes a sample", by_buyer)
+      and costs.all_changes(before.costs, (_, _, _) => is_buyer)
+    kept_samples = tx.keeps_rule("only the buyer changes a sample or its costs", by_buyer)
     proved require kept_samples
+  }
+
+  fn invariants(before: State, after: State, edit checks: saved_state.Checks) {
+    State { samples, costs, .. } = after
+
+    are_paired = samples.all_changes(before.samples, (id, _, _) => samples.has(id) == costs.has(id))
+      and costs.all_changes(before.costs, (id, _, _) => samples.has(id) == costs.has(id))
+    checks.guard_rule("a sample and its costs come and go together", are_paired)
   }
 }

@@ -2,10 +2,12 @@
 // one were weakened.
 
 const mug = Sample { product: Product { name: "Mug" } }
+const mug_costs = Costs { setup: 100, unit: 2, audience: 50 }
 
 fn shop() -> State {
   var db = State {}
   db.samples.insert("mug", mug)
+  db.costs.insert("mug", Private("buyer", Costing { costs: mug_costs }))
   db
 }
 
@@ -25,9 +27,20 @@ test "only the buyer sets someone else's name" {
     == "only the buyer sets someone else's name"
 }
 
-test "only the buyer changes a sample" {
+test "only the buyer changes a sample or its costs" {
+  rule = "only the buyer changes a sample or its costs"
   put_away = Sample { ..mug, is_on_counter: false }
   expect broken_rule("buyer", db => db.samples.put("mug", put_away)) is none
-  expect broken_rule("ann", db => db.samples.put("mug", put_away))
-    == "only the buyer changes a sample"
+  expect broken_rule("ann", db => db.samples.put("mug", put_away)) == rule
+
+  dearer = Private("buyer", Costing { costs: Costs { ..mug_costs, unit: 3 } })
+  expect broken_rule("buyer", db => db.costs.put("mug", dearer)) is none
+  expect broken_rule("ann", db => db.costs.put("mug", dearer)) == rule
+}
+
+test "a sample and its costs come and go together" {
+  rule = "a sample and its costs come and go together"
+  expect broken_rule("buyer", db => db.samples.put("cup", mug)) == rule
+  expect broken_rule("buyer", db => db.costs.remove("mug")) == rule
+  expect broken_rule("buyer", db => db.samples.remove("mug")) == rule
 }
