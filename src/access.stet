@@ -5,7 +5,7 @@ import server/backend { User }
 import server/private_rows { Private }
 import ../share/costs { Costs }
 import ./roles
-import ./state { Costing, Sample, State }
+import ./state { Answer, Costing, Sample, State }
 
 // Only `as_buyer` can make one of these, so a function that takes one can't be called for staff.
 pub check Buyer {}
@@ -43,4 +43,36 @@ pub fn costs(db: State, _buyer: Buyer, sample_id: Str) -> Costs {
 
 pub fn set_costs(edit db: State, _buyer: Buyer, sample_id: Str, new_costs: Costs) {
   db.costs.put(sample_id, Private(costs_owner, Costing { costs: new_costs }))
+}
+
+// ## Answers
+
+// Gives each of a sample's answers with its id, newest first.
+pub fn answers(db: State, _user: User, sample_id: Str) -> List<(Text, Answer)> {
+  db.answers.all().under(sample_id).reversed().map(row => (row.key().1, row.value()))
+}
+
+// Returns why `user` may not remove an answer, or none if they may. The list asks this too, so the
+// page offers only what the server would allow.
+pub fn removal_refusal(user: User, about: Sample, answer: Answer) -> Str? {
+  removal_rules(
+    roles.with_rank(user.role),
+    is_own: answer.reporter_id == user.id,
+    is_on_counter: about.is_on_counter,
+  )
+}
+
+table removal_rules(role: roles.Role, is_own: Bool, is_on_counter: Bool) -> Str? {
+  :buyer | _     | _     => none
+  :staff | true  | true  => none
+  :staff | true  | false => "This sample is off the counter, so only the buyer can remove its answers."
+  :staff | false | _     => "Only the buyer can remove a colleague's answer."
+}
+
+pub fn answer_to_remove(db: State, user: User, sample_id: Str, id: Str) -> Answer {
+  about = sample(db, user, sample_id)
+  answer = db.answers.get((sample_id, id))
+    else fail calls.not_found("That answer has already been removed.")
+  if removal_refusal(user, about, answer) is some(reason) { fail calls.forbidden(reason) }
+  answer
 }

@@ -3,6 +3,7 @@ import server/scenarios { anonymous }
 import server/two_worlds
 import ../share/costs { Costs }
 import ./account { joined, signed_in }
+import ./answers { report_all }
 import ./main { play }
 import ./people { invited }
 import ./samples { add_sample, details_for }
@@ -14,6 +15,8 @@ test "each route keeps users apart" with scenarios {
   access_test.run(play, set_up_users, [
     :shared("/_calls/account/join"),
     :shared("/_calls/reset/*"),
+    :shared("/_calls/answers/list"),
+    :shared("/_calls/answers/report"),
     :shared("/_calls/samples/list"),
     :shared("/_calls/samples/one"),
   ])
@@ -46,6 +49,7 @@ test "nothing that staff read or do depends on a sample's costs" with scenarios 
       () => buyer.post_call(Server.samples.add(profitable)),
       () => buyer.post_call(Server.samples.add(ruinous)),
     )
+    report_all(ann, ann.send(Server.samples.list())[0].id, [8, 12], uninterested: 1)
   })
 }
 
@@ -54,7 +58,7 @@ fn set_up_users(name: Str) -> Customer {
   (user, signed_out, buyer) = (joined(name), joined("old-{name}"), signed_in("buyer"))
   expect signed_out.post("/_calls/sign_out", "").status() == 204
   (leaver, leaver_id) = invited("left-{name}", :buyer)
-  _ = add_sample(buyer, "Mug")
+  report_all(user, add_sample(buyer, "Mug"), [9])
   Customer {
     people: [user],
     staff: [copy buyer],

@@ -2,26 +2,34 @@
 import calls { Edit }
 import server/backend { Tx, User }
 import ../share/costs { Costs }
+import ../share/demand
+import ../share/demand { Demand }
 import ../share/product { Product }
 import ./access
 import ./state { State }
 
 // A sample as anyone in the shop may see it.
-pub data Sample { key id: Text, product: Product, is_on_counter: Bool }
+pub data Sample { key id: Text, product: Product, is_on_counter: Bool, demand: Demand }
 
 // All that the buyer records about a sample.
 pub data Details { product: Product, costs: Costs }
 
-fn shown(id: Str, saved: state.Sample) -> Sample {
-  Sample { id, product: saved.product, is_on_counter: saved.is_on_counter }
+fn shown(db: State, user: User, id: Str, saved: state.Sample) -> Sample {
+  offers = access.answers(db, user, id).map(((_, answer)) => answer.offer)
+  Sample {
+    id,
+    product: saved.product,
+    is_on_counter: saved.is_on_counter,
+    demand: demand.from_offers(offers),
+  }
 }
 
 export query list(user: User, db: State) -> List<Sample> {
-  access.samples(db, user).map(((id, saved)) => shown(id, saved))
+  access.samples(db, user).map(((id, saved)) => shown(db, user, id, saved))
 }
 
 export query one(user: User, db: State, id: Text) -> Sample {
-  shown(id, access.sample(db, user, id))
+  shown(db, user, id, access.sample(db, user, id))
 }
 
 // ## For the buyer

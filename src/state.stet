@@ -4,6 +4,7 @@ import server/private_rows { Private }
 import server/saved_state
 import server/store
 import ../share/costs { Costs }
+import ../share/demand { Offer }
 import ../share/product { Product }
 import ./roles { Role }
 
@@ -15,6 +16,8 @@ pub data Sample { product: Product, is_on_counter: Bool = true }
 // The row is a type of its own, so that a field that's added to it isn't sent to the page.
 pub data Costing { costs: Costs }
 
+pub data Answer { offer: Offer, reporter_id: Text, reported_at: Moment }
+
 pub type State {
   // By user id. Show these to others, and not email addresses.
   pub names: store.Table<Text, UserName> = store.Table(),
@@ -22,6 +25,9 @@ pub type State {
 
   // By sample id. Only `access.costs` can look inside these.
   pub costs: store.Table<Text, Private<Costing>> = store.Table(),
+
+  // The key is the sample's id and then the answer's own, which sorts by age.
+  pub answers: store.Table<(Text, Text), Answer> = store.Table(),
 }
 
 pub State is store.Tables
@@ -46,7 +52,7 @@ pub State is saved_state.Stored {
 
   // This runs after every change. If a rule is broken, nothing is saved.
   fn rules(before: State, after: State, edit tx: saved_state.Tx) {
-    State { names, samples, costs } = after
+    State { names, samples, costs, answers } = after
     is_buyer = roles.is_buyer(tx.role)
 
     only_own_name = names.all_changes(before.names, (id, _, _) => id == tx.user_id)
@@ -56,13 +62,47 @@ pub State is saved_state.Stored {
       and costs.all_changes(before.costs, (_, _, _) => is_buyer)
     kept_samples = tx.keeps_rule("only the buyer changes a sample or its costs", by_buyer)
     proved require kept_samples
+
+    are_reported_fairly = answers.all_changes(before.answers, (key, old_answer, new_answer) => {
+      answer = new_answer else return true
+      if old_answer is some(previous) { return answer == previous }
+      answer.reporter_id == tx.user_id and before.samples.get(key.0)?.is_on_counter == true
+    })
+
+    kept_reports = tx.keeps_rule(
+      "an answer is its reporter's, needs a sample on the counter, and is never edited",
+      are_reported_fairly,
+    )
+    proved require kept_reports
+
+    are_removed_fairly = answers.all_changes(before.answers, (key, old_answer, _) => {
+      answer = old_answer else return true
+      is_buyer
+        or (answer.reporter_id == tx.user_id and before.samples.get(key.0)?.is_on_counter == true)
+    })
+
+    kept_removals = tx.keeps_rule(
+      "staff remove only their own answers, while the sample is on the counter",
+      are_removed_fairly,
+    )
+    proved require kept_removals
   }
 
   fn invariants(before: State, after: State, edit checks: saved_state.Checks) {
-    State { samples, costs, .. } = after
+    State { samples, costs, answers, .. } = after
 
     are_paired = samples.all_changes(before.samples, (id, _, _) => samples.has(id) == costs.has(id))
       and costs.all_changes(before.costs, (id, _, _) => samples.has(id) == costs.has(id))
     checks.guard_rule("a sample and its costs come and go together", are_paired)
+
+    have_samples = answers.all_changes(
+      before.answers,
+      (key, _, answer) => answer is none or samples.has(key.0),
+    )
+      and samples.all_changes(
+        before.samples,
+        (id, _, _) => samples.has(id) or answers.count_under(id) == 0,
+      )
+    checks.guard_rule("no answer outlives its sample", have_samples)
   }
 }

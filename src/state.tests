@@ -3,11 +3,18 @@
 
 const mug = Sample { product: Product { name: "Mug" } }
 const mug_costs = Costs { setup: 100, unit: 2, audience: 50 }
+const anns_answer = Answer { offer: :up_to(9), reporter_id: "ann", reported_at: Moment.epoch() }
 
+// The mug is on the counter and the vase is off it. Ann has reported an answer about each.
 fn shop() -> State {
   var db = State {}
   db.samples.insert("mug", mug)
-  db.costs.insert("mug", Private("buyer", Costing { costs: mug_costs }))
+  db.samples.insert("vase", Sample { product: Product { name: "Vase" }, is_on_counter: false })
+  for id in ["mug", "vase"] {
+    db.costs.insert(id, Private("buyer", Costing { costs: mug_costs }))
+    db.answers.insert((id, "1"), anns_answer)
+  }
+
   db
 }
 
@@ -43,4 +50,31 @@ test "a sample and its costs come and go together" {
   expect broken_rule("buyer", db => db.samples.put("cup", mug)) == rule
   expect broken_rule("buyer", db => db.costs.remove("mug")) == rule
   expect broken_rule("buyer", db => db.samples.remove("mug")) == rule
+}
+
+test "an answer is its reporter's, needs a sample on the counter, and is never edited" {
+  rule = "an answer is its reporter's, needs a sample on the counter, and is never edited"
+  expect broken_rule("ann", db => db.answers.put(("mug", "2"), anns_answer)) is none
+  expect broken_rule(each("bo", "buyer"), db => db.answers.put(("mug", "2"), anns_answer)) == rule
+  expect broken_rule("ann", db => db.answers.put(("vase", "2"), anns_answer)) == rule
+
+  edited = Answer { ..anns_answer, offer: :no_interest }
+  expect broken_rule(each("ann", "buyer"), db => db.answers.put(("mug", "1"), edited)) == rule
+}
+
+test "staff remove only their own answers, while the sample is on the counter" {
+  rule = "staff remove only their own answers, while the sample is on the counter"
+  expect broken_rule("ann", db => db.answers.remove(("mug", "1"))) is none
+  expect broken_rule("buyer", db => db.answers.remove(("vase", "1"))) is none
+  expect broken_rule("bo", db => db.answers.remove(("mug", "1"))) == rule
+  expect broken_rule("ann", db => db.answers.remove(("vase", "1"))) == rule
+}
+
+test "no answer outlives its sample" {
+  broken = broken_rule("buyer", db => {
+    db.samples.remove("mug")
+    db.costs.remove("mug")
+  })
+
+  expect broken == "no answer outlives its sample"
 }

@@ -1,0 +1,55 @@
+// The answers that staff report from visitors.
+import calls
+import server/backend { Tx, User }
+import ../share/demand { Offer }
+import ./access
+import ./account
+import ./state { State }
+
+pub data Answer {
+  key id: Text,
+  offer: Offer,
+  reporter: Text,
+  reported_at: Moment,
+  may_remove: Bool,
+}
+
+// Gives the newest first.
+export query list(user: User, db: State, sample_id: Text) -> List<Answer> {
+  sample = access.sample(db, user, sample_id)
+  access.answers(db, user, sample_id).map(((id, saved)) => Answer {
+    id,
+    offer: saved.offer,
+    reporter: account.name_of(db, saved.reporter_id),
+    reported_at: saved.reported_at,
+    may_remove: access.removal_refusal(user, sample, saved) is none,
+  })
+}
+
+// Returns the answer's id, so that it can be undone.
+export mutation report(
+  user: User,
+  edit db: State,
+  edit tx: Tx,
+  sample_id: Text,
+  offer: Offer,
+) -> Text {
+  if not access.sample(db, user, sample_id).is_on_counter {
+    fail calls.invalid("This sample has been taken off the counter, so that answer wasn't saved.")
+  }
+
+  id = tx.new_id()
+  db.answers.insert((sample_id, id), state.Answer {
+    offer,
+    reporter_id: user.id,
+    reported_at: tx.now,
+  })
+
+  id
+}
+
+// An answer never changes, so its id is enough to say which one the person saw.
+export mutation remove(user: User, edit db: State, sample_id: Text, id: Text) {
+  _ = access.answer_to_remove(db, user, sample_id, id)
+  db.answers.remove((sample_id, id))
+}
