@@ -19,6 +19,7 @@ test "each route keeps users apart" with scenarios {
     :shared("/_calls/answers/report"),
     :shared("/_calls/samples/list"),
     :shared("/_calls/samples/one"),
+    :shared("/_calls/shop/currency"),
   ])
 }
 
@@ -64,6 +65,7 @@ fn set_up_users(name: Str) -> Customer {
     staff: [copy buyer],
     staff_only: [
       "/_calls/people/*",
+      "/_calls/shop/set_currency",
       "/_calls/samples/* except /_calls/samples/list /_calls/samples/one",
     ],
     refused: [(signed_out, "/_calls/account/my_name")],

@@ -4,12 +4,19 @@ import server/backend { Tx, User }
 import ../share/costs { Costs }
 import ../share/demand
 import ../share/demand { Demand }
+import ../share/money { Currency }
 import ../share/product { Product }
 import ./access
 import ./state { State }
 
 // A sample as anyone in the shop may see it.
-pub data Sample { key id: Text, product: Product, is_on_counter: Bool, demand: Demand }
+pub data Sample {
+  key id: Text,
+  product: Product,
+  is_on_counter: Bool,
+  demand: Demand,
+  currency: Currency,
+}
 
 // All that the buyer records about a sample.
 pub data Details { product: Product, costs: Costs }
@@ -21,6 +28,7 @@ fn shown(db: State, user: User, id: Str, saved: state.Sample) -> Sample {
     product: saved.product,
     is_on_counter: saved.is_on_counter,
     demand: demand.from_offers(offers),
+    currency: db.currency,
   }
 }
 

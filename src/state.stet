@@ -5,6 +5,7 @@ import server/saved_state
 import server/store
 import ../share/costs { Costs }
 import ../share/demand { Offer }
+import ../share/money { Currency }
 import ../share/product { Product }
 import ./roles { Role }
 
@@ -28,6 +29,7 @@ pub type State {
 
   // The key is the sample's id and then the answer's own, which sorts by age.
   pub answers: store.Table<(Text, Text), Answer> = store.Table(),
+  pub currency: Currency = :usd,
 }
 
 pub State is store.Tables
@@ -52,7 +54,7 @@ pub State is saved_state.Stored {
 
   // This runs after every change. If a rule is broken, nothing is saved.
   fn rules(before: State, after: State, edit tx: saved_state.Tx) {
-    State { names, samples, costs, answers } = after
+    State { names, samples, costs, answers, currency } = after
     is_buyer = roles.is_buyer(tx.role)
 
     only_own_name = names.all_changes(before.names, (id, _, _) => id == tx.user_id)
@@ -86,6 +88,11 @@ pub State is saved_state.Stored {
       are_removed_fairly,
     )
     proved require kept_removals
+
+    is_currency_safe = currency == before.currency or (is_buyer and answers.size() == 0)
+    kept_currency =
+      tx.keeps_rule("only the buyer sets the currency, before any answer", is_currency_safe)
+    proved require kept_currency
   }
 
   fn invariants(before: State, after: State, edit checks: saved_state.Checks) {

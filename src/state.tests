@@ -78,3 +78,8 @@ test "no answer outlives its sample" {
 
   expect broken == "no answer outlives its sample"
 }
+
+test "only the buyer sets the currency, before any answer" {
+  broken = broken_rule(each("ann", "buyer"), db => { db.currency = :eur })
+  expect broken == "only the buyer sets the currency, before any answer"
+}

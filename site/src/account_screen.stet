@@ -1,12 +1,48 @@
-// A user's own account.
+// A user's own account, and for the buyer, the shop's currency.
+import widgets/toasts
+import ../../share/money { Currency }
 import ../../src/account
+import ../../src/shop
 import ./layout { Field, Shell }
 
 view AccountScreen() at "/account" in Shell {
+  live name = await Server.account.my_name()
+  live is_buyer = await Server.account.is_buyer()
+  live currency = await Server.shop.currency()
+
+  <title>"Settings"</title>
+  <header><hgroup><h1>"Settings"</h1><p>"Signed in as {@name}"</p></hgroup></header>
+  <div class="settings">
+    if @is_buyer { <CurrencyForm current={@currency}/> }
+    <PasswordForm/>
+  </div>
+}
+
+view CurrencyForm(current: Currency) {
+  <form
+    class="card"
+    on.submit={
+      await Server.shop.set_currency(form)
+      toasts.show("The currency has been saved.", kind: :success)
+    }
+  >
+    <h2>"The shop's currency"</h2>
+    <label>
+      "Currency"
+      <select name="chosen" value={current.name}>
+        for choice in Currency.all { <option value={choice.name}>{choice.label}</option> }
+      </select>
+    </label>
+    <small class="muted">
+      "Costs aren't converted, and it's fixed once a visitor has answered."
+    </small>
+    <button>"Save currency"</button>
+  </form>
+}
+
+view PasswordForm() {
   var is_changed = false
 
-  <title>"Your account"</title>
-  <h1>"Your account"</h1>
   <form
     class="card"
     on.submit={
@@ -16,6 +52,7 @@ view AccountScreen() at "/account" in Shell {
       @is_changed = true
     }
   >
+    <h2>"Your password"</h2>
     <Field
       label="Current password"
       name="old_password"
@@ -30,7 +67,7 @@ view AccountScreen() at "/account" in Shell {
       required
       autocomplete="new-password"
     />
-    <button class="primary">"Change password"</button>
+    <button>"Change password"</button>
     <p role="status">
       if @is_changed { "Your password has been changed." }
     </p>

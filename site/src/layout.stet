@@ -3,6 +3,7 @@ import avatar { Avatar }
 import icons { Icon }
 import router
 import widgets/dialog
+import widgets/toasts
 import ../../src/account
 import ./sign_in { SignInAgain }
 
@@ -39,13 +40,14 @@ pub view Shell(children: view()) in Layout {
       <Brand/>
       <Navigation is_buyer={@is_buyer}/>
       <div class="row">
-        <a href="/account" aria-label="Your account" class="account-link"><Avatar name={@name}/></a>
+        <a href="/account" aria-label="Settings" class="account-link"><Avatar name={@name}/></a>
         <button class="ghost small" on.click={Server.sign_out("/")}>"Sign out"</button>
       </div>
     </header>
     <main class="flow">children()</main>
   </div>
   <dialog.ConfirmDialog/>
+  <toasts.ToastList/>
 }
 
 view Brand() {

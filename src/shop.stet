@@ -1,0 +1,19 @@
+// The shop's one setting, which is its currency.
+import calls
+import server/backend { User }
+import ../share/money { Currency }
+import ./access
+import ./state { State }
+
+export query currency(_user: User, db: State) -> Currency { db.currency }
+
+export mutation set_currency(user: User, edit db: State, chosen: Currency) {
+  _ = access.as_buyer(user)
+  if chosen != db.currency and db.answers.size() > 0 {
+    fail calls.invalid(
+      "Visitors have answered in {db.currency.code}, so the currency can't change now."
+    )
+  }
+
+  db.currency = chosen
+}

@@ -1,0 +1,31 @@
+import test_tabs
+import server/scenarios
+import ./account { joined, signed_in }
+import ./answers { report_all }
+import ./main { play }
+import ./samples { add_sample }
+
+with scenarios, test_tabs
+
+test "the buyer chooses the currency, until a visitor has answered" {
+  play(() => {
+    buyer = signed_in("buyer")
+    tab = buyer.open_tab("/account")
+    tab.type("Currency", "gbp")
+    tab.click("Save currency")
+    expect buyer.send(Server.shop.currency()) is :gbp
+
+    report_all(buyer, add_sample(buyer, "Mug"), [9])
+    tab.type("Currency", "eur")
+    tab.click("Save currency")
+    expect tab.is_visible("Visitors have answered in GBP, so the currency can't change now.")
+  })
+}
+
+test "staff can't change the currency" {
+  play(() => {
+    ann = joined("ann")
+    expect not ann.open_tab("/account").is_visible("Save currency")
+    expect ann.send(Server.shop.set_currency(:eur)) fails e and e.kind is :forbidden
+  })
+}
