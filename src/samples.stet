@@ -1,5 +1,5 @@
 // The samples of possible products that the buyer puts on the counter.
-import calls { Edit }
+import calls { Edit, Seen }
 import server/backend { Tx, User }
 import ../share/costs { Costs }
 import ../share/demand
@@ -64,4 +64,19 @@ export mutation update(user: User, edit db: State, id: Text, change: Edit<Detail
   db.samples.put(id, state.Sample { ..access.sample(db, user, id), product: edited.product })
   access.set_costs(edit db, buyer, id, edited.costs)
   edited
+}
+
+export mutation set_on_counter(user: User, edit db: State, id: Text, is_on_counter: Bool) {
+  _ = access.as_buyer(user)
+  db.samples.put(id, state.Sample { ..access.sample(db, user, id), is_on_counter })
+}
+
+// `seen` has the demand, so answers that the buyer hasn't been told of aren't deleted with it.
+export mutation delete(user: User, edit db: State, seen: Seen<Sample>) {
+  _ = access.as_buyer(user)
+  id = seen.value.id
+  seen.check_unchanged(shown(db, user, id, access.sample(db, user, id)))
+  for key in db.answers.all().under(id).keys() { db.answers.remove(key) }
+  db.costs.remove(id)
+  db.samples.remove(id)
 }

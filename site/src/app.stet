@@ -4,8 +4,10 @@ import site
 import ./layout { Lobby }
 import ./account_screen
 import ./counter_screen
+import ./details_screens
 import ./people_screen
 import ./reset_screens
+import ./sample_screen
 import ./sign_in { SignInForm }
 
 const config = site.Config {}

@@ -1,28 +1,53 @@
 // The first screen, which has a card for each sample.
 import icons { Icon }
+import ../../src/account
 import ../../src/samples { Sample }
 import ./layout { Shell }
+import ./sample_picture { SamplePicture }
 
 view CounterScreen() at "/" in Shell {
   live all_samples = await Server.samples.list()
+  live is_buyer = await Server.account.is_buyer()
+  live on_counter = @all_samples.filter(sample => sample.is_on_counter)
+  live put_away = @all_samples.filter(sample => not sample.is_on_counter)
 
   <header>
     <hgroup>
       <h1>"On the counter"</h1>
       <p>"Pick the sample that a visitor is looking at, and ask the most they would pay."</p>
     </hgroup>
+    if @is_buyer {
+      <a class="button primary" href="/samples/new"><Icon name={icons.plus}/>"Add a sample"</a>
+    }
   </header>
-  if @all_samples.is_empty() {
-    <div class="empty"><Icon name={icons.store}/><h2>"Nothing is on the counter"</h2></div>
+  if @on_counter.is_empty() {
+    <div class="empty">
+      <Icon name={icons.store}/>
+      <h2>"Nothing is on the counter"</h2>
+      <p>"Once the buyer adds a sample, staff can report what visitors would pay for it."</p>
+    </div>
+  } else {
+    <SampleCards samples={@on_counter}/>
   }
+  if not @put_away.is_empty() {
+    <section><h2>"Off the counter"</h2><SampleCards samples={@put_away}/></section>
+  }
+}
+
+view SampleCards(samples: [Sample]) {
   <ul class="sample-cards">
-    for sample in @all_samples { <SampleCard sample={sample}/> }
+    for sample in samples { <SampleCard sample={sample}/> }
   </ul>
 }
 
 view SampleCard(sample: Sample) {
   <li class="card sample-card">
-    <h3>{sample.product.name}</h3>
-    <p class="muted">{sample.product.category.label}</p>
+    <div class="heading">
+      <SamplePicture sample={sample}/>
+      <div>
+        <h3><a href="/samples/{sample.id}">{sample.product.name}</a></h3>
+        <p class="muted">"{sample.demand.asked.with_noun("visitor", "visitors")} asked"</p>
+      </div>
+    </div>
   </li>
 }
