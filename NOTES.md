@@ -33,3 +33,5 @@ Figures:
 - Prices are compared by their exact profit. A profit is then shown rounded down to the cent, so a loss never looks like breaking even. Sales are shown to the nearest whole item.
 - A price is from 0.01 to 100,000, a unit cost from 0 to 100,000, a setup cost from 0 to 10,000,000, and an audience from 1 to 100,000,000.
 - The shop has one currency, which starts as US dollars. The buyer can change it only while no answer is saved, and costs aren't converted.
+- The one-tap prices are a sample's eight commonest answers, made up with round prices. They stay put while someone has them on screen.
+- Once three visitors have named a price, a typed amount of over three times the highest is questioned before it's saved.

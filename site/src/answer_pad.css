@@ -1,0 +1,12 @@
+.pad h2 { font-size: 1.45rem; line-height: 1.25 }
+
+/* The buttons are large enough for a till's touch screen. */
+button { height: 3rem; font-size: 1.05rem }
+.quick-prices { display: grid; grid-template-columns: repeat(4, 1fr); gap: 0.5rem }
+.quick-prices button { padding-inline: 0.25rem; border-color: transparent; background: var(--selected); color: var(--primary-text); font-weight: 600 }
+.quick-prices button:hover { border-color: var(--ring) }
+.no-interest { width: 100% }
+
+form { display: grid; grid-template-columns: minmax(0, 1fr) auto; gap: 0.5rem; align-items: start }
+form :global(.input) { height: 3rem; font-size: 1.05rem }
+form button { margin-top: 1.65rem }

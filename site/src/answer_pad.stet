@@ -1,0 +1,65 @@
+// Where staff report an answer. They may have a queue, so most answers take one tap.
+import widgets/dialog
+import widgets/toasts
+import ../../share/demand { Offer }
+import ../../share/money { Price }
+import ../../src/answers
+import ../../src/samples { Sample }
+import ./amounts { MoneyField, offer_text }
+import ./usual_prices
+
+pub view AnswerPad(sample: Sample) {
+  // This is a var so that a colleague's answer can't move a button from under someone's finger.
+  var quick_prices = usual_prices.quick_prices(sample.demand)
+
+  fn report(offer: Offer) {
+    id = await Server.answers.report(sample.id, offer)
+    offer_undo(id, "Recorded: {offer_text(offer, sample.currency)}")
+  }
+
+  action offer_undo(id: Text, notice: Text) {
+    restart if running
+
+    if await toasts.show_with_button(notice, "Undo", kind: :success) {
+      await Server.answers.remove(sample.id, id)
+    }
+  }
+
+  // Returns false if the person would rather correct the price.
+  fn report_typed(price: Price) -> Bool {
+    if usual_prices.is_surprising(sample.demand, price) {
+      is_meant = await dialog.confirm(
+        "Did they say {amounts.full(price, sample.currency)}?",
+        detail: "That's over three times the highest answer so far.",
+        accept: "Yes, record it",
+        decline: "Correct it",
+      )
+      if not is_meant { return false }
+    }
+
+    await report(:up_to(price))
+    true
+  }
+
+  <div class="card stack pad">
+    <hgroup>
+      <p class="muted">"Ask the visitor"</p>
+      <h2>"“What's the most you would pay for this?”"</h2>
+    </hgroup>
+    <div class="quick-prices" role="group" aria-label="Common answers">
+      for price in @quick_prices key price.units {
+        <button on.click={await report(:up_to(price))}>
+          {amounts.short(price, sample.currency)}
+        </button>
+      }
+    </div>
+    <form on.submit={if await report_typed(form) { form.reset() }}>
+      <MoneyField label="Another amount" name="price" currency={sample.currency} required/>
+      <button class="primary">"Record"</button>
+    </form>
+    <button class="no-interest" on.click={await report(:no_interest)}>"No interest"</button>
+    <small class="muted">
+      "If they wouldn't pay anything, press No interest. Leaving them out makes demand look higher than it is."
+    </small>
+  </div>
+}

@@ -1,0 +1,95 @@
+// Scenes of staff reporting answers through the page.
+import test_tabs { BrowserTab, css }
+import server/scenarios { TestClient, wait }
+import ../share/demand { Offer }
+import ./account { joined, signed_in }
+import ./answers { report_all }
+import ./main { play }
+import ./samples { add_sample }
+
+with scenarios, test_tabs
+
+// Returns the buyer, a mug's id, and Ann's tab with that mug open.
+fn at_the_till() -> (TestClient, Text, BrowserTab) {
+  buyer = signed_in("buyer")
+  mug = add_sample(buyer, "Mug")
+  tab = joined("ann").open_tab("/samples/{mug}")
+  (buyer, mug, tab)
+}
+
+fn offers(buyer: TestClient, sample_id: Str) -> List<Offer> {
+  buyer.send(Server.answers.list(sample_id)).map(answer => answer.offer)
+}
+
+test "staff tap a price, type one, report no interest, and undo the last" {
+  play(() => {
+    (buyer, mug, tab) = at_the_till()
+    tab.click("$10")
+    tab.click("No interest")
+    tab.type("Another amount", "12.5")
+    tab.click("Record")
+    expect tab.is_visible("Recorded: $12.50") and tab.value("Another amount") == ""
+    expect offers(buyer, mug) == [:up_to(12.50), :no_interest, :up_to(10)]
+
+    tab.click("Undo")
+    expect offers(buyer, mug) == [:no_interest, :up_to(10)]
+  })
+}
+
+test "an amount that isn't a price is refused" {
+  play(() => {
+    (buyer, mug, tab) = at_the_till()
+    tab.type("Another amount", each("0", "-3", "100000.01"))
+    tab.click("Record")
+    expect tab.is_visible("Enter a price from 0.01 to 100,000.") and offers(buyer, mug).is_empty()
+  })
+}
+
+test "a surprising amount is questioned before it's saved" {
+  play(() => {
+    (buyer, mug, tab) = at_the_till()
+    report_all(buyer, mug, [8, 10, 12])
+    tab.reload()
+    tab.type("Another amount", "1250")
+    tab.click("Record")
+    tab.click("Correct it")
+    expect offers(buyer, mug).size == 3 and tab.value("Another amount") == "1250"
+
+    tab.click("Record")
+    tab.click("Yes, record it")
+    expect offers(buyer, mug)[0] == :up_to(1_250)
+  })
+}
+
+test "a tap is counted once, whatever the network does" {
+  play(() => {
+    (buyer, mug, tab) = at_the_till()
+    tab.set_network(each(:lost_request(1), :lost_reply(1), :repeat(5s)))
+    tab.click("$10")
+    wait(45s)
+    expect offers(buyer, mug) == [:up_to(10)]
+  })
+}
+
+test "staff are told if an answer couldn't be sent" {
+  play(() => {
+    (_, _, tab) = at_the_till()
+    tab.set_network(:offline)
+    tab.click("$10")
+    expect not tab.is_visible("Recorded: $10.00")
+    wait(1m)
+    expect tab.has_text(css("body"), "The server can't be reached")
+  })
+}
+
+test "staff are told if the buyer put the sample away just before their answer came" {
+  play(() => {
+    (buyer, mug, tab) = at_the_till()
+    tab.set_network(:late_request(2s))
+    tab.click("$10")
+    buyer.send(Server.samples.set_on_counter(mug, false))
+    wait(8s)
+    expect tab.has_text(css("body"), "taken off the counter, so that answer wasn't saved.")
+    expect offers(buyer, mug).is_empty() and not tab.is_visible("Record")
+  })
+}
