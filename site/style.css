@@ -21,3 +21,12 @@
 fieldset[name=code] { display: contents }
 
 .settings { display: grid; grid-template-columns: repeat(auto-fill, minmax(min(20rem, 100%), 26rem)); gap: 1.5rem; align-items: start }
+
+/* A narrow column beside a wide one. They stack when there isn't room for both. */
+.with-aside { display: flex; flex-wrap: wrap; gap: 1.5rem; align-items: start }
+.with-aside > aside { flex: 1 1 20rem; min-width: 0 }
+.with-aside > div { flex: 99 1 26rem; min-width: 0 }
+
+.chart { margin: 0 }
+.chart figcaption { display: flex; flex-wrap: wrap; gap: 0.25rem 1.5rem; align-items: baseline; justify-content: space-between; color: var(--muted-foreground) }
+.chart :is(h2, strong) { color: var(--foreground) }

@@ -1,13 +1,21 @@
 // How amounts are written and typed.
 import locale
 import ../../share/demand { Offer }
-import ../../share/money { Currency, Money }
+import ../../share/money { Currency, Money, Price }
 
 pub fn full(amount: Money, currency: Currency) -> Text { locale.money(amount, currency.code) }
 
 // Leaves out the cents of a whole amount.
 pub fn short(amount: Money, currency: Currency) -> Text {
   locale.money(amount, currency.code, decimals: if amount.units % 100 == 0 { 0 } else { 2 })
+}
+
+pub fn price_or_dash(price: Price?, currency: Currency) -> Text {
+  if price is some(amount) { full(amount, currency) } else { "–" }
+}
+
+pub fn percent(part: Int, whole: Int) -> Text {
+  "{locale.number(100.0 * F64(part) / F64(whole), max_decimals: 1)}%"
 }
 
 pub fn offer_text(offer: Offer, currency: Currency) -> Text {

@@ -2,6 +2,8 @@
 import icons { Icon }
 import ../../src/account
 import ../../src/samples { Sample }
+import ./amounts
+import ./charts/staircase { SmallStaircase }
 import ./layout { Shell }
 import ./sample_picture { SamplePicture }
 
@@ -49,5 +51,19 @@ view SampleCard(sample: Sample) {
         <p class="muted">"{sample.demand.asked.with_noun("visitor", "visitors")} asked"</p>
       </div>
     </div>
+    <div class="stack">
+      <SmallStaircase demand={sample.demand}/>
+      <p class="summary">{summary(sample)}</p>
+    </div>
   </li>
+}
+
+fn summary(sample: Sample) -> Text {
+  demand = sample.demand
+  if demand.asked == 0 { return "No answers yet" }
+  if demand.half_would_pay() is some(price) {
+    return "Half would pay {amounts.short(price, sample.currency)}"
+  }
+
+  "{demand.interested()} of {demand.asked} interested"
 }

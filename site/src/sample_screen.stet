@@ -6,7 +6,7 @@ import widgets/dialog
 import widgets/menus
 import ../../src/account
 import ../../src/samples { Sample }
-import ./answer_pad { AnswerPad }
+import ./demand_panel { DemandPanel }
 import ./layout { Shell }
 import ./sample_picture { SamplePicture }
 
@@ -16,7 +16,7 @@ view SampleScreen(id: Text) at "/samples/{id}" in Shell {
 
   <title>{@sample.product.name}</title>
   <SampleHeader sample={@sample} is_buyer={@is_buyer}/>
-  if @sample.is_on_counter { <AnswerPad sample={@sample} key={id}/> }
+  <DemandPanel sample={@sample}/>
 }
 
 view SampleHeader(sample: Sample, is_buyer: Bool) {

@@ -1,0 +1,76 @@
+// The frame that the charts share, with prices along the bottom. Shapes are drawn in a square of
+// 100 by 100 that's stretched to fit. Labels and dots are HTML, so they keep their size on a phone.
+import ../../../share/demand { Demand }
+import ../../../share/money { Money, Price }
+import ../../../src/samples { Sample }
+import ../amounts
+import ./axis { Axis }
+
+pub type Point = (F64, F64)
+
+// The price that someone is pointing at, or else the one that they last chose.
+pub data Cursor { hovered: Price? = none, chosen: Price? = none }
+
+pub fn Cursor.price(self) -> Price? {
+  if @hovered is none { @chosen } else { @hovered }
+}
+
+// This runs past the highest answer, so that the last drop can be seen.
+pub fn price_axis(demand: Demand) -> Axis {
+  axis.covering(0, (demand.highest_offer()?.units else 0) + 1)
+}
+
+pub view Plot(
+  sample: Sample,
+  y: Axis,
+  y_label: view(Int),
+  edit cursor: Cursor,
+  children: view(),
+  ...div,
+) {
+  live x = price_axis(sample.demand)
+
+  fn nearest_step(event: PointerEvent) -> Price? {
+    pointer = 100.0 * event.x / event.width
+    sample.demand.steps.min_by(step => (@x.across(step.price.units) - pointer).abs())?.price
+  }
+
+  <div
+    class="plot"
+    role="img"
+    on.pointermove={@cursor.hovered = nearest_step(event)}
+    on.pointerleave={@cursor.hovered = none}
+    on.click={@cursor.chosen = nearest_step(event)}
+    ...
+  >
+    for tick in y.ticks() {
+      <div class="y-tick" class.zero={tick == 0} style.top="{y.down(tick)}%">
+        <span>y_label(tick)</span>
+      </div>
+    }
+    for tick in @x.ticks() {
+      <span class="x-tick" style.left="{@x.across(tick)}%">
+        {amounts.short(Money.units(tick), sample.currency)}
+      </span>
+    }
+    children()
+  </div>
+}
+
+// A line, with the area between it and `base` filled in. It takes the color of the text.
+pub view Curve(points: [Point], base: F64, ...svg) {
+  live line = points.map(((x, y)) => "{x},{y}").join(" ")
+
+  <svg viewBox="0 0 100 100" preserveAspectRatio="none" aria-hidden="true" ...>
+    if points.first() is some(first) and points.last() is some(last) {
+      <polygon points="{first.0},{base} {@line} {last.0},{base}"/>
+      <polyline points={@line}/>
+    }
+  </svg>
+}
+
+// Marks the price that's being looked at.
+pub view Marker(at: Point) {
+  <div class="rule" style.left="{at.0}%"></div>
+  <div class="dot" style.left="{at.0}%" style.top="{at.1}%"></div>
+}

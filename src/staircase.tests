@@ -1,0 +1,56 @@
+// Scenes that read back the demand as it's drawn, and compare it with answers worked out by hand.
+import test_tabs { css }
+import server/scenarios { becomes_true }
+import ./account { joined, signed_in }
+import ./answers { report_all }
+import ./main { play }
+import ./samples { add_sample }
+
+with scenarios, test_tabs
+
+test "the staircase and its figures follow a colleague's answers" {
+  play(() => {
+    buyer = signed_in("buyer")
+    mug = add_sample(buyer, "Mug")
+    tab = joined("ann").open_tab("/samples/{mug}")
+    expect tab.is_visible("No answers yet") and tab.texts(css(".stats dd")) == ["0", "0", "–", "–"]
+
+    report_all(buyer, mug, [], uninterested: 1)
+    expect becomes_true(15s, () => tab.is_visible("No interest so far"))
+
+    report_all(buyer, mug, [12, 8, 20, 12])
+    expect becomes_true(15s, () => tab.texts(css(".stats dd")) == ["5", "1", "$12.00", "$20.00"])
+    expect tab.texts(css(".demand-reading")) == ["At $12.00, 3 of 5 would buy (60%)"]
+
+    // A dollar is 4 across, and a visitor is 20 up.
+    expect tab.texts(css(".x-tick")) == ["$0", "$5", "$10", "$15", "$20", "$25"]
+    expect tab.texts(css(".y-tick")) == ["0", "1", "2", "3", "4", "5"]
+    expect tab.attribute(css(".plot polyline"), "points")
+      == "0,20 32,20 32,40 48,40 48,80 80,80 80,100"
+  })
+}
+
+test "pointing at the staircase reads off the nearest step" {
+  play(() => {
+    buyer = signed_in("buyer")
+    mug = add_sample(buyer, "Mug")
+    report_all(buyer, mug, [12, 8, 20, 12], uninterested: 1)
+    tab = buyer.open_tab("/samples/{mug}")
+    tab.point_at(css(".plot"), tab.bounding_box(css(".plot")).width * 0.7, 20.0)
+    expect tab.texts(css(".demand-reading")) == ["At $20.00, 1 of 5 would buy (20%)"]
+  })
+}
+
+test "each card on the counter sums up its own sample" {
+  play(() => {
+    buyer = signed_in("buyer")
+    report_all(buyer, add_sample(buyer, "Mug"), [8, 12.50, 20], uninterested: 1)
+    report_all(buyer, add_sample(buyer, "Tote"), [30], uninterested: 2)
+    _ = add_sample(buyer, "Vase")
+    tab = joined("ann").open_tab("/")
+    expect tab.texts(css(".summary"))
+      == ["No answers yet", "1 of 3 interested", "Half would pay $12.50"]
+    expect tab.texts(css(".heading p"))
+      == ["0 visitors asked", "3 visitors asked", "4 visitors asked"]
+  })
+}
