@@ -6,7 +6,6 @@
 :root { --font-heading: "Iowan Old Style", "Palatino Linotype", Palatino, Georgia, "Liberation Serif", serif }
 
 .brand { font-family: var(--font-heading); font-size: 1.15rem }
-.brand svg { color: var(--primary-text) }
 .account-link { text-decoration: none }
 
 .lobby { max-width: 28rem; padding-top: 12vh }

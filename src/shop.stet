@@ -1,5 +1,5 @@
 // The shop's one setting, which is its currency.
-import calls
+import calls { Edit }
 import server/backend { User }
 import ../share/money { Currency }
 import ./access
@@ -7,8 +7,9 @@ import ./state { State }
 
 export query currency(_user: User, db: State) -> Currency { db.currency }
 
-export mutation set_currency(user: User, edit db: State, chosen: Currency) {
+export mutation set_currency(user: User, edit db: State, change: Edit<Currency>) -> Currency {
   _ = access.as_buyer(user)
+  chosen = change.over(db.currency)
   if chosen != db.currency and db.answers.size() > 0 {
     fail calls.invalid(
       "Visitors have answered in {db.currency.code}, so the currency can't change now."
@@ -16,4 +17,5 @@ export mutation set_currency(user: User, edit db: State, chosen: Currency) {
   }
 
   db.currency = chosen
+  chosen
 }

@@ -26,6 +26,7 @@ test "staff can't change the currency" {
   play(() => {
     ann = joined("ann")
     expect not ann.open_tab("/account").is_visible("Save currency")
-    expect ann.send(Server.shop.set_currency(:eur)) fails e and e.kind is :forbidden
+    expect ann.send(Server.shop.set_currency(Edit.of(Currency.usd, Currency.eur))) fails e
+      and e.kind is :forbidden
   })
 }

@@ -30,7 +30,7 @@ test "the staircase and its figures follow a colleague's answers" {
   })
 }
 
-test "pointing at the staircase reads off the nearest step" {
+test "pointing at the staircase reads off the nearest step, and the arrow keys move on" {
   play(() => {
     buyer = signed_in("buyer")
     mug = add_sample(buyer, "Mug")
@@ -38,6 +38,8 @@ test "pointing at the staircase reads off the nearest step" {
     tab = buyer.open_tab("/samples/{mug}")
     tab.point_at(css(".plot"), tab.bounding_box(css(".plot")).width * 0.7, 20.0)
     expect tab.texts(css(".demand-reading")) == ["At $20.00, 1 of 5 would buy (20%)"]
+    for _ in 0..3 { tab.press_in(css(".plot"), "left") }
+    expect tab.texts(css(".demand-reading")) == ["At $8.00, 4 of 5 would buy (80%)"]
   })
 }
 

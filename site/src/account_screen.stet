@@ -1,4 +1,5 @@
 // A user's own account, and for the buyer, the shop's currency.
+import editing { Draft }
 import widgets/toasts
 import ../../share/money { Currency }
 import ../../src/account
@@ -19,8 +20,12 @@ view AccountScreen() at "/account" in Shell {
 }
 
 view CurrencyForm(current: Currency) {
+  var draft = Draft.of(current)
+
   <form
     class="card"
+    edits={edit @draft}
+    key={1}
     on.submit={
       await Server.shop.set_currency(form)
       toasts.show("The currency has been saved.", kind: :success)
@@ -29,7 +34,7 @@ view CurrencyForm(current: Currency) {
     <h2>"The shop's currency"</h2>
     <label>
       "Currency"
-      <select name="chosen" value={current.name}>
+      <select value={edit @draft}>
         for choice in Currency.all { <option value={choice.name}>{choice.label}</option> }
       </select>
     </label>

@@ -1,4 +1,4 @@
-.pad h2 { font-size: 1.45rem; line-height: 1.25 }
+.pad h2 { font-family: var(--font-heading); font-size: 1.45rem; line-height: 1.25 }
 
 /* The buttons are large enough for a till's touch screen. */
 button { height: 3rem; font-size: 1.05rem }

@@ -1,6 +1,6 @@
 // The frame that the charts share, with prices along the bottom. Shapes are drawn in a square of
 // 100 by 100 that's stretched to fit. Labels and dots are HTML, so they keep their size on a phone.
-import ../../../share/demand { Demand }
+import ../../../share/demand { Demand, Step }
 import ../../../share/money { Money, Price }
 import ../../../src/samples { Sample }
 import ../amounts
@@ -20,10 +20,12 @@ pub fn price_axis(demand: Demand) -> Axis {
   axis.covering(0, (demand.highest_offer()?.units else 0) + 1)
 }
 
+// It works as a slider too, which the pointer or the arrow keys move from step to step.
 pub view Plot(
   sample: Sample,
   y: Axis,
   y_label: view(Int),
+  marked: Price,
   edit cursor: Cursor,
   children: view(),
   ...div,
@@ -35,9 +37,20 @@ pub view Plot(
     sample.demand.steps.min_by(step => (@x.across(step.price.units) - pointer).abs())?.price
   }
 
+  fn move_to(next: Step?) {
+    if next is some(step) { @cursor = Cursor { chosen: step.price } }
+  }
+
   <div
     class="plot"
-    role="img"
+    role="slider"
+    tabindex="0"
+    aria-valuemin="0"
+    aria-valuemax={@x.high}
+    aria-valuenow={marked.units}
+    aria-valuetext={amounts.full(marked, sample.currency)}
+    on.keydown.left.prevent={move_to(sample.demand.steps.last_where(step => step.price < marked))}
+    on.keydown.right.prevent={move_to(sample.demand.steps.first_where(step => step.price > marked))}
     on.pointermove={@cursor.hovered = nearest_step(event)}
     on.pointerleave={@cursor.hovered = none}
     on.click={@cursor.chosen = nearest_step(event)}

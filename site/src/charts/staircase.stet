@@ -21,7 +21,13 @@ pub view Staircase(sample: Sample, marked: Price, edit cursor: Cursor) {
   live demand = sample.demand
   live y = axis.covering(0, @demand.asked)
 
-  <Plot sample={sample} y={@y} cursor={edit @cursor} aria-label="Staircase of demand">
+  <Plot
+    sample={sample}
+    y={@y}
+    marked={marked}
+    cursor={edit @cursor}
+    aria-label="Staircase of demand"
+  >
     view y_label(count) { {count.with_commas()} }
     <div class="everyone" style.top="{@y.down(@demand.asked)}%">
       <span>"All {@demand.asked} asked"</span>

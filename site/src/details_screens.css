@@ -1,0 +1,1 @@
+form { max-width: 56rem; --column-width: 20rem }
