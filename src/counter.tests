@@ -36,6 +36,16 @@ test "staff tap a price, type one, report no interest, and undo the last" {
   })
 }
 
+test "a reload while Undo is offered doesn't tempt staff to report the answer again" {
+  play(() => {
+    (buyer, mug, tab) = at_the_till()
+    tab.click("$10")
+    tab.reload()
+    expect not tab.has_text(css("body"), "may not have been saved")
+    expect offers(buyer, mug) == [:up_to(10)]
+  })
+}
+
 test "an amount that isn't a price is refused" {
   play(() => {
     (buyer, mug, tab) = at_the_till()

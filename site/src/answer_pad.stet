@@ -8,20 +8,26 @@ import ../../src/samples { Sample }
 import ./amounts { MoneyField, offer_text }
 import ./usual_prices
 
+data Recorded { id: Text, offer: Offer }
+
 pub view AnswerPad(sample: Sample) {
   // This is a var so that a colleague's answer can't move a button from under someone's finger.
   var quick_prices = usual_prices.quick_prices(sample.demand)
+  var latest: Recorded? = none
 
   fn report(offer: Offer) {
     id = await Server.answers.report(sample.id, offer)
-    offer_undo(id, "Recorded: {offer_text(offer, sample.currency)}")
+    @latest = Recorded { id, offer }
   }
 
-  action offer_undo(id: Text, notice: Text) {
-    restart if running
+  // If an action waited for Undo, leaving the page would warn that the answer may not be saved.
+  task offer_undo {
+    restart on @latest
 
+    answer = @latest else return
+    notice = "Recorded: {offer_text(answer.offer, sample.currency)}"
     if await toasts.show_with_button(notice, "Undo", kind: :success) {
-      await Server.answers.remove(sample.id, id)
+      Server.answers.remove(sample.id, answer.id)
     }
   }
 
