@@ -1,5 +1,5 @@
 // Scenes of staff reporting answers through the page.
-import test_tabs { BrowserTab, css }
+import test_tabs { BrowserTab, css, role }
 import server/scenarios { TestClient, wait }
 import ../share/demand { Offer }
 import ./account { joined, signed_in }
@@ -101,5 +101,20 @@ test "staff are told if the buyer put the sample away just before their answer c
     wait(8s)
     expect tab.has_text(css("body"), "taken off the counter, so that answer wasn't saved.")
     expect offers(buyer, mug).is_empty() and not tab.is_visible("Record")
+  })
+}
+
+test "the answers are listed newest first, and staff can remove just their own" {
+  play(() => {
+    (buyer, mug, tab) = at_the_till()
+    tab.click("$10")
+    report_all(buyer, mug, [25], uninterested: 1)
+    tab.click(role(:tab, "Answers"))
+    expect tab.texts(css(".offer")) == ["No interest", "$25.00", "$10.00"]
+    expect tab.count(css("tbody button")) == 1
+
+    tab.click("Remove $10.00 from ann")
+    tab.click("Remove it")
+    expect tab.texts(css(".offer")) == ["No interest", "$25.00"]
   })
 }

@@ -4,19 +4,42 @@ import icons { Icon }
 import router
 import widgets/dialog
 import widgets/menus
+import widgets/tabs
 import ../../src/account
 import ../../src/samples { Sample }
+import ./answers_panel { AnswersPanel }
 import ./demand_panel { DemandPanel }
 import ./layout { Shell }
 import ./sample_picture { SamplePicture }
 
-view SampleScreen(id: Text) at "/samples/{id}" in Shell {
+type Tab = demand | answers
+
+view SampleScreen(id: Text, edit tab: Tab = :demand) at "/samples/{id}" in Shell {
   live sample = await Server.samples.one(id)
   live is_buyer = await Server.account.is_buyer()
 
   <title>{@sample.product.name}</title>
   <SampleHeader sample={@sample} is_buyer={@is_buyer}/>
-  <DemandPanel sample={@sample}/>
+  <tabs.Tabs
+    id="sample"
+    aria-label="Views of this sample"
+    items={Tab.all}
+    selected={@tab}
+    on.select={@tab = value}
+  >
+    view label(item) {
+      match item {
+        :demand => "Demand"
+        :answers => "Answers"
+      }
+    }
+  </tabs.Tabs>
+  <tabs.Panel id="sample">
+    match @tab {
+      :demand => <DemandPanel sample={@sample}/>
+      :answers => <AnswersPanel sample={@sample}/>
+    }
+  </tabs.Panel>
 }
 
 view SampleHeader(sample: Sample, is_buyer: Bool) {
