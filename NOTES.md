@@ -35,3 +35,4 @@ Figures:
 - The shop has one currency, which starts as US dollars. The buyer can change it only while no answer is saved, and costs aren't converted.
 - The one-tap prices are a sample's eight commonest answers, made up with round prices. They stay put while someone has them on screen.
 - Once three visitors have named a price, a typed amount of over three times the highest is questioned before it's saved.
+- The buyer is cautioned while fewer than 5 visitors would buy at the best price, or fewer than 30 have been asked.

@@ -29,3 +29,6 @@ fieldset[name=code] { display: contents }
 .chart { margin: 0 }
 .chart figcaption { display: flex; flex-wrap: wrap; gap: 0.25rem 1.5rem; align-items: baseline; justify-content: space-between; color: var(--muted-foreground) }
 .chart :is(h2, strong) { color: var(--foreground) }
+
+.gain { color: var(--success) }
+.loss { color: var(--destructive) }

@@ -64,6 +64,7 @@ fn set_up_users(name: Str) -> Customer {
     people: [user],
     staff: [copy buyer],
     staff_only: [
+      "/_calls/forecasts/*",
       "/_calls/people/*",
       "/_calls/shop/set_currency",
       "/_calls/samples/* except /_calls/samples/list /_calls/samples/one",

@@ -14,6 +14,11 @@ pub fn price_or_dash(price: Price?, currency: Currency) -> Text {
   if price is some(amount) { full(amount, currency) } else { "–" }
 }
 
+// The class that colors a profit.
+pub fn tone(profit: Money) -> Literal {
+  if profit < 0 { "loss" } else { "gain" }
+}
+
 pub fn percent(part: Int, whole: Int) -> Text {
   "{locale.number(100.0 * F64(part) / F64(whole), max_decimals: 1)}%"
 }

@@ -10,34 +10,40 @@ import ../../src/samples { Sample }
 import ./answers_panel { AnswersPanel }
 import ./demand_panel { DemandPanel }
 import ./layout { Shell }
+import ./profit_panel { ProfitPanel }
 import ./sample_picture { SamplePicture }
 
-type Tab = demand | answers
+// Profit has a tab of its own, so that the buyer can take answers with a visitor looking on.
+type Tab = demand | answers | profit
 
 view SampleScreen(id: Text, edit tab: Tab = :demand) at "/samples/{id}" in Shell {
   live sample = await Server.samples.one(id)
   live is_buyer = await Server.account.is_buyer()
+  live offered = Tab.all.filter(it => @is_buyer or it is not :profit)
+  live shown: Tab = if @offered.has(@tab) { @tab } else { :demand }
 
   <title>{@sample.product.name}</title>
   <SampleHeader sample={@sample} is_buyer={@is_buyer}/>
   <tabs.Tabs
     id="sample"
     aria-label="Views of this sample"
-    items={Tab.all}
-    selected={@tab}
+    items={@offered}
+    selected={@shown}
     on.select={@tab = value}
   >
     view label(item) {
       match item {
         :demand => "Demand"
         :answers => "Answers"
+        :profit => { <Icon name={icons.lock}/> "Profit" }
       }
     }
   </tabs.Tabs>
   <tabs.Panel id="sample">
-    match @tab {
+    match @shown {
       :demand => <DemandPanel sample={@sample}/>
       :answers => <AnswersPanel sample={@sample}/>
+      :profit => <ProfitPanel sample_id={id}/>
     }
   </tabs.Panel>
 }

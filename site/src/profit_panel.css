@@ -1,0 +1,11 @@
+/* Both charts get the same gutter, so that their prices line up. */
+.outlook { --plot-gutter: 3.25rem; --plot-height: 11rem; gap: 1.5rem }
+
+.ranges { grid-column: span 2 }
+
+.sums { display: grid; grid-template-columns: 1fr; gap: 0.35rem; font-variant-numeric: tabular-nums }
+.sums div { display: flex; gap: 1rem; justify-content: space-between }
+.sums :is(dt, dd) { margin: 0 }
+.total { margin-bottom: 0.9rem; padding-top: 0.35rem; border-top: 1px solid var(--border); font-weight: 600 }
+.total dt { color: var(--foreground); font-weight: inherit }
+.total:last-child { margin-bottom: 0; font-size: 1.15rem }

@@ -1,0 +1,101 @@
+// The buyer's view of one sample: its best price, where it breaks even, and the sums behind those.
+import icons { Icon }
+import ../../share/money { Price }
+import ../../share/profit
+import ../../share/profit { Estimate }
+import ../../src/forecasts { Forecast }
+import ./amounts { MoneyField }
+import ./charts/plot { Cursor }
+import ./demand_panel { DemandCard }
+import ./verdict
+
+pub view ProfitPanel(sample_id: Text) {
+  live loaded = Server.forecasts.one(sample_id)
+
+  forecast = @loaded else return
+
+  if forecast.best is some(best) {
+    <Outlook forecast={forecast} best={best}/>
+  } else {
+    <div class="empty">
+      <Icon name={icons.chart_line}/>
+      <h2>"Nothing to estimate yet"</h2>
+      <p>"The best price appears as soon as a visitor says what they would pay."</p>
+    </div>
+  }
+}
+
+view Outlook(forecast: Forecast, best: Estimate) {
+  var cursor = Cursor {}
+  live price = @cursor.price() else best.price
+
+  <div class="stack outlook">
+    <Headline forecast={forecast} best={best}/>
+    if verdict.caution(forecast) is some(caution) { <p class="alert warning">{caution}</p> }
+    <div class="with-aside">
+      <div class="stack">
+        <DemandCard sample={forecast.sample} price={@price} cursor={edit @cursor}/>
+      </div>
+      <aside class="card stack">
+        <MoneyField
+          label="Try a price"
+          hint="Type one, or point at a chart."
+          currency={forecast.sample.currency}
+          placeholder={best.price.text()}
+          data-never-store=""
+          value={edit @cursor.chosen}
+        />
+        <Sums forecast={forecast} price={@price}/>
+        <a href="/samples/{forecast.sample.id}/edit">"Edit the costs"</a>
+      </aside>
+    </div>
+  </div>
+}
+
+view Headline(forecast: Forecast, best: Estimate) {
+  live currency = forecast.sample.currency
+  live is_loss = best.profit < 0
+
+  <dl class="stats">
+    <div>
+      <dt>
+        if @is_loss { "Smallest loss at" } else { "Best price" }
+      </dt>
+      <dd>{amounts.full(best.price, @currency)}</dd>
+    </div>
+    <div>
+      <dt>"Estimated profit"</dt>
+      <dd class={amounts.tone(best.profit)}>{amounts.full(best.profit, @currency)}</dd>
+    </div>
+    <div><dt>"Estimated sales"</dt><dd>{best.sales.with_commas()}</dd></div>
+    <div class="ranges"><dt>"Breaks even"</dt><dd>{verdict.break_even_text(forecast)}</dd></div>
+  </dl>
+}
+
+view Sums(forecast: Forecast, price: Price) {
+  live costs = forecast.costs
+  live currency = forecast.sample.currency
+  live estimate = profit.estimate(forecast.sample.demand, @costs, price)
+
+  <dl class="sums">
+    <div><dt>"Would buy"</dt><dd>"{@estimate.buyers} of {forecast.sample.demand.asked}"</dd></div>
+    <div><dt>"Expected audience"</dt><dd>{@costs.audience.with_commas()}</dd></div>
+    <div class="total"><dt>"Sales"</dt><dd>"about {@estimate.sales.with_commas()}"</dd></div>
+
+    <div><dt>"Price"</dt><dd>{amounts.full(price, @currency)}</dd></div>
+    <div><dt>"Less unit cost"</dt><dd>{amounts.full(@costs.unit, @currency)}</dd></div>
+    <div class="total">
+      <dt>"Margin on each"</dt><dd>{amounts.full(price - @costs.unit, @currency)}</dd>
+    </div>
+
+    <div>
+      <dt>"Margin on all sales"</dt>
+      <dd>{amounts.full(@estimate.profit + @costs.setup, @currency)}</dd>
+    </div>
+    <div><dt>"Less setup cost"</dt><dd>{amounts.full(@costs.setup, @currency)}</dd></div>
+    <div class="total">
+      <dt>"Profit"</dt>
+      <dd class={amounts.tone(@estimate.profit)}>{amounts.full(@estimate.profit, @currency)}</dd>
+    </div>
+  </dl>
+}

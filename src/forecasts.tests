@@ -1,0 +1,100 @@
+// Scenes that read back the buyer's figures, and compare them with answers worked out by hand.
+import test_tabs { BrowserTab, css, role }
+import server/scenarios { TestClient, becomes_true }
+import ../share/costs { SetupCost }
+import ./account { joined, signed_in }
+import ./answers { report_all }
+import ./main { play }
+import ./people { invited }
+import ./samples { add_sample }
+
+with scenarios, test_tabs
+
+// Each visitor stands for 25 of the audience. At $10 that's 100 × $8 − $500 = $300, and at $30 it's
+// 25 × $28 − $500 = $200.
+fn add_mug(buyer: TestClient, setup: SetupCost = 500) -> Text {
+  mug = add_sample(buyer, "Mug", Costs { setup, unit: 2, audience: 125 })
+  report_all(buyer, mug, [10, 30, 10, 10], uninterested: 1)
+  mug
+}
+
+fn profit_tab(user: TestClient, id: Str) -> BrowserTab { user.open_tab("/samples/{id}?tab=profit") }
+
+fn headline(tab: BrowserTab) -> List<Text> { tab.texts(css(".stats dd")) }
+
+test "the buyer sees the best price, and both ranges that break even" {
+  play(() => {
+    buyer = signed_in("buyer")
+    tab = buyer.open_tab("/samples/{add_mug(buyer)}")
+    tab.click(role(:tab, "Profit"))
+    expect tab.is_visible("Best price")
+    expect headline(tab) == ["$10.00", "$300.00", "100", "$7.00–$10.00, $22.00–$30.00"]
+  })
+}
+
+test "the buyer tries a price between two answers, and sees the sums" {
+  play(() => {
+    buyer = signed_in("buyer")
+    tab = profit_tab(buyer, add_mug(buyer))
+    tab.type("Try a price", "15")
+    expect tab.texts(css(".sums dd")) == [
+      "1 of 5", "125", "about 25", "$15.00", "$2.00", "$13.00", "$325.00", "$500.00", "-$175.00",
+    ]
+    expect tab.texts(css(".demand-reading")) == ["At $15.00, 1 of 5 would buy (20%)"]
+  })
+}
+
+test "a new answer that makes two profits equal moves the best price to the lower" {
+  play(() => {
+    (buyer, ann) = (signed_in("buyer"), joined("ann"))
+    tote = add_sample(buyer, "Tote", Costs { setup: 100, unit: 5, audience: 600 })
+    report_all(ann, tote, [20, 10])
+    tab = profit_tab(buyer, tote)
+    expect headline(tab) == ["$20.00", "$4,400.00", "300", "$5.17–$20.00"]
+    report_all(ann, tote, [10])
+    expect becomes_true(15s, () => headline(tab) == ["$10.00", "$2,900.00", "600", "$5.17–$20.00"])
+  })
+}
+
+test "a price that loses money isn't called the best" {
+  play(() => {
+    buyer = signed_in("buyer")
+    tab = profit_tab(buyer, add_mug(buyer, setup: 900))
+    expect headline(tab) == ["$10.00", "-$100.00", "100", "At no price"]
+    expect tab.is_visible("Smallest loss at") and not tab.is_visible("Best price")
+  })
+}
+
+test "the buyer is cautioned until there are enough answers" {
+  play(() => {
+    buyer = signed_in("buyer")
+    tote = add_sample(buyer, "Tote")
+    report_all(buyer, tote, [], uninterested: 24)
+    expect profit_tab(buyer, tote).is_visible("Nothing to estimate yet")
+    report_all(buyer, tote, [9, 9, 9, 9])
+    expect profit_tab(buyer, tote).has_text(css(".alert"), "rests on just 4 visitors")
+    report_all(buyer, tote, [9])
+    expect profit_tab(buyer, tote).has_text(css(".alert"), "Only 29 visitors")
+    report_all(buyer, tote, [9])
+    expect profit_tab(buyer, tote).count(css(".alert")) == 0
+  })
+}
+
+test "staff who open the buyer's link get the demand, and are refused the forecast" {
+  play(() => {
+    (ann, mug) = (joined("ann"), add_mug(signed_in("buyer")))
+    tab = profit_tab(ann, mug)
+    expect tab.texts(role(:tab)) == ["Demand", "Answers"] and tab.is_visible("Visitors asked")
+    expect ann.send(Server.forecasts.one(mug)) fails e and e.kind is :forbidden
+  })
+}
+
+test "a buyer who is made staff stops seeing profit, even on a screen that's open" {
+  play(() => {
+    (buyer, (deputy, deputy_id)) = (signed_in("buyer"), invited("di", :buyer))
+    tab = profit_tab(deputy, add_mug(buyer))
+    expect tab.is_visible("Estimated profit")
+    buyer.send(Server.people.set_role(deputy_id, :staff))
+    expect becomes_true(1m, () => not tab.is_visible("Estimated profit"))
+  })
+}
