@@ -32,6 +32,25 @@ test "the buyer sees the best price, and both ranges that break even" {
   })
 }
 
+test "the chart draws profit as a sawtooth, with a band for each range" {
+  play(() => {
+    buyer = signed_in("buyer")
+    tab = profit_tab(buyer, add_mug(buyer))
+
+    // A dollar of price is 2.5 across, and $100 of profit is 10 up.
+    expect tab.texts(css(".profit-card .x-tick")) == ["$0", "$10", "$20", "$30", "$40"]
+    expect tab.texts(css(".profit-card .y-tick"))
+      == ["-$600", "-$400", "-$200", "$0", "$200", "$400"]
+    expect tab.attribute(css(".above polyline"), "points") == "5,90 25,10 25.03,69.98 75,20"
+    expect tab.texts(css(".best")) == ["Best: $10"]
+
+    plot = tab.bounding_box(css(".profit-card .plot"))
+    edges = tab.bounding_boxes(css(".band")).flat_map(band => [band.x, band.x + band.width])
+    expect edges.map(x => (40.0 * (x - plot.x) / plot.width).to_fixed(1))
+      == ["7.0", "10.0", "22.0", "30.0"]
+  })
+}
+
 test "the buyer tries a price between two answers, and sees the sums" {
   play(() => {
     buyer = signed_in("buyer")
@@ -41,6 +60,7 @@ test "the buyer tries a price between two answers, and sees the sums" {
       "1 of 5", "125", "about 25", "$15.00", "$2.00", "$13.00", "$325.00", "$500.00", "-$175.00",
     ]
     expect tab.texts(css(".demand-reading")) == ["At $15.00, 1 of 5 would buy (20%)"]
+    expect tab.texts(css(".profit-reading")) == ["At $15.00, it loses $175.00"]
   })
 }
 

@@ -6,6 +6,7 @@ import ../../share/profit { Estimate }
 import ../../src/forecasts { Forecast }
 import ./amounts { MoneyField }
 import ./charts/plot { Cursor }
+import ./charts/profit_chart { ProfitChart }
 import ./demand_panel { DemandCard }
 import ./verdict
 
@@ -34,6 +35,7 @@ view Outlook(forecast: Forecast, best: Estimate) {
     if verdict.caution(forecast) is some(caution) { <p class="alert warning">{caution}</p> }
     <div class="with-aside">
       <div class="stack">
+        <ProfitCard forecast={forecast} price={@price} cursor={edit @cursor}/>
         <DemandCard sample={forecast.sample} price={@price} cursor={edit @cursor}/>
       </div>
       <aside class="card stack">
@@ -70,6 +72,28 @@ view Headline(forecast: Forecast, best: Estimate) {
     <div><dt>"Estimated sales"</dt><dd>{best.sales.with_commas()}</dd></div>
     <div class="ranges"><dt>"Breaks even"</dt><dd>{verdict.break_even_text(forecast)}</dd></div>
   </dl>
+}
+
+view ProfitCard(forecast: Forecast, price: Price, edit cursor: Cursor) {
+  live currency = forecast.sample.currency
+  live earned = profit.estimate(forecast.sample.demand, forecast.costs, price).profit
+
+  <figure class="card chart profit-card">
+    <figcaption>
+      <h2>
+        "Profit at each price"
+        if not forecast.break_even.is_empty() {
+          <span class="badge success">"Green breaks even"</span>
+        }
+      </h2>
+      <p class="profit-reading">
+        "At " <strong>{amounts.full(price, @currency)}</strong>
+        if @earned < 0 { ", it loses " } else { ", it earns " }
+        <strong>{amounts.full(@earned.abs(), @currency)}</strong>
+      </p>
+    </figcaption>
+    <ProfitChart forecast={forecast} marked={price} cursor={edit @cursor}/>
+  </figure>
 }
 
 view Sums(forecast: Forecast, price: Price) {

@@ -82,8 +82,12 @@ pub view Curve(points: [Point], base: F64, ...svg) {
   </svg>
 }
 
-// Marks the price that's being looked at.
+// Marks the price that's being looked at. One that was typed may be off the chart.
 pub view Marker(at: Point) {
-  <div class="rule" style.left="{at.0}%"></div>
-  <div class="dot" style.left="{at.0}%" style.top="{at.1}%"></div>
+  (x, y) = at
+
+  if x <= 100.0 {
+    <div class="rule" style.left="{x}%"></div>
+    if 0.0 <= y <= 100.0 { <div class="dot" style.left="{x}%" style.top="{y}%"></div> }
+  }
 }

@@ -1,0 +1,7 @@
+.band { position: absolute; inset-block: 0; min-width: 2px; border-bottom: 3px solid var(--success-mark); background: color-mix(in oklab, var(--success-mark) 9%, transparent) }
+
+.curves { position: absolute; inset: 0 }
+.above { color: var(--success-mark); clip-path: inset(-4px -4px calc(100% - var(--zero))) }
+.below { color: var(--input); clip-path: inset(var(--zero) -4px -4px) }
+
+.best { position: absolute; z-index: 1; padding: 0.1rem 0.5rem; border-radius: 1rem; background: var(--success); color: var(--card); font-weight: 600; white-space: nowrap; translate: -50% calc(-100% - 0.55rem) }

@@ -1,0 +1,70 @@
+// Estimated profit along the staircase. It climbs along each step, and drops at the step's edge.
+import locale
+import ../../../share/money { Money, Price }
+import ../../../share/profit
+import ../../../share/profit { Estimate }
+import ../../../src/forecasts { Forecast }
+import ../amounts
+import ./axis
+import ./plot { Cursor, Curve, Marker, Plot, price_axis }
+
+// Gives the estimates at both ends of each step. The first step is drawn only from the unit cost,
+// since the deep losses below that would squash the rest of the chart.
+fn corners(forecast: Forecast) -> List<Estimate> {
+  (demand, costs) = (forecast.sample.demand, forecast.costs)
+  var estimates = List<Estimate>()
+  for at, step in demand.steps {
+    start = if at == 0 {
+      costs.unit.units.clamp(1, step.price.units)
+    } else {
+      demand.steps[at - 1].price.units + 1
+    }
+
+    estimates.push(profit.estimate(demand, costs, Money.units(start)))
+    estimates.push(profit.estimate(demand, costs, step.price))
+  }
+
+  estimates
+}
+
+pub view ProfitChart(forecast: Forecast, marked: Price, edit cursor: Cursor) {
+  live sample = forecast.sample
+  live estimates = corners(forecast)
+  live profits = @estimates.map(estimate => estimate.profit.units)
+  live x = price_axis(@sample.demand)
+  live y = axis.covering(@profits.min() else 0, @profits.max() else 0)
+  live points = @estimates.map(it => (@x.across(it.price.units), @y.down(it.profit.units)))
+  live marked_profit = profit.estimate(@sample.demand, forecast.costs, marked).profit
+
+  <Plot
+    sample={@sample}
+    y={@y}
+    marked={marked}
+    cursor={edit @cursor}
+    aria-label="Profit at each price"
+  >
+    view y_label(cents) {
+      {locale.money(Money.units(cents), @sample.currency.code, compact: true)}
+    }
+    for range in forecast.break_even key range.low.units {
+      (left, right) = (@x.across(range.low.units), @x.across(range.high.units))
+      <div class="band" style.left="{left}%" style.width="{right - left}%"></div>
+    }
+
+    // The line is drawn twice, and each copy is clipped to its own side of zero.
+    <div class="curves" style.--zero="{@y.down(0)}%">
+      <Curve class="above" points={@points} base={@y.down(0)}/>
+      <Curve class="below" points={@points} base={@y.down(0)}/>
+    </div>
+    if forecast.best is some(best) and best.profit >= 0 {
+      <span
+        class="best"
+        style.left="{@x.across(best.price.units)}%"
+        style.top="{@y.down(best.profit.units)}%"
+      >
+        "Best: {amounts.short(best.price, @sample.currency)}"
+      </span>
+    }
+    <Marker at={(@x.across(marked.units), @y.down(@marked_profit.units))}/>
+  </Plot>
+}
