@@ -29,6 +29,8 @@ test "the buyer sees the best price, and both ranges that break even" {
     tab.click(role(:tab, "Profit"))
     expect tab.is_visible("Best price")
     expect headline(tab) == ["$10.00", "$300.00", "100", "$7.00–$10.00, $22.00–$30.00"]
+    expect tab.texts(css("td"))
+      == ["Best $10.00", "4 of 5", "100", "$300.00", "$30.00", "1 of 5", "25", "$200.00"]
   })
 }
 

@@ -43,16 +43,18 @@ pub view AnswersPanel(sample: Sample) {
   ]
   live table = data_table.table(@rows, row => row.id, @columns)
 
-  <data_table.DataTable table={@table} label="Answers" empty="No answers yet">
-    view cell(row, field) {
-      match field {
-        "price" => <span class="offer" class.muted={row.price is none}>{row.offer}</span>
-        "reporter" => "{row.reporter}"
-        "reported_at" => <RelativeTime at={row.reported_at} is_past={true}/>
-        else => if row.may_remove { <RemoveButton sample_id={sample.id} row={row}/> }
+  <div style.max-width="48rem">
+    <data_table.DataTable table={@table} label="Answers" empty="No answers yet">
+      view cell(row, field) {
+        match field {
+          "price" => <span class="offer" class.muted={row.price is none}>{row.offer}</span>
+          "reporter" => "{row.reporter}"
+          "reported_at" => <RelativeTime at={row.reported_at} is_past={true}/>
+          else => if row.may_remove { <RemoveButton sample_id={sample.id} row={row}/> }
+        }
       }
-    }
-  </data_table.DataTable>
+    </data_table.DataTable>
+  </div>
 }
 
 view RemoveButton(sample_id: Str, row: AnswerRow) {

@@ -4,9 +4,12 @@
 h2 .badge { margin-left: 0.6rem }
 
 .ranges { grid-column: span 2 }
+.several dd { font-size: 1.25rem; line-height: 1.75 }
+
+aside { position: sticky; top: 4.5rem }
 
 .sums { display: grid; grid-template-columns: 1fr; gap: 0.35rem; font-variant-numeric: tabular-nums }
-.sums div { display: flex; gap: 1rem; justify-content: space-between }
+.sums div { display: flex; gap: 1rem; align-items: baseline; justify-content: space-between }
 .sums :is(dt, dd) { margin: 0 }
 .total { margin-bottom: 0.9rem; padding-top: 0.35rem; border-top: 1px solid var(--border); font-weight: 600 }
 .total dt { color: var(--foreground); font-weight: inherit }

@@ -8,6 +8,7 @@ import ./amounts { MoneyField }
 import ./charts/plot { Cursor }
 import ./charts/profit_chart { ProfitChart }
 import ./demand_panel { DemandCard }
+import ./price_table { PriceTable }
 import ./verdict
 
 pub view ProfitPanel(sample_id: Text) {
@@ -37,6 +38,7 @@ view Outlook(forecast: Forecast, best: Estimate) {
       <div class="stack">
         <ProfitCard forecast={forecast} price={@price} cursor={edit @cursor}/>
         <DemandCard sample={forecast.sample} price={@price} cursor={edit @cursor}/>
+        <div class="card stack"><h2>"Price by price"</h2><PriceTable forecast={forecast}/></div>
       </div>
       <aside class="card stack">
         <MoneyField
@@ -46,6 +48,7 @@ view Outlook(forecast: Forecast, best: Estimate) {
           placeholder={best.price.text()}
           data-never-store=""
           value={edit @cursor.chosen}
+          on.input={@cursor.hovered = none}
         />
         <Sums forecast={forecast} price={@price}/>
         <a href="/samples/{forecast.sample.id}/edit">"Edit the costs"</a>
@@ -70,7 +73,9 @@ view Headline(forecast: Forecast, best: Estimate) {
       <dd class={amounts.tone(best.profit)}>{amounts.full(best.profit, @currency)}</dd>
     </div>
     <div><dt>"Estimated sales"</dt><dd>{best.sales.with_commas()}</dd></div>
-    <div class="ranges"><dt>"Breaks even"</dt><dd>{verdict.break_even_text(forecast)}</dd></div>
+    <div class="ranges" class.several={forecast.break_even.size > 1}>
+      <dt>"Breaks even"</dt><dd>{verdict.break_even_text(forecast)}</dd>
+    </div>
   </dl>
 }
 
