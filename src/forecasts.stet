@@ -29,3 +29,8 @@ export query one(user: User, db: State, id: Text) -> Forecast {
   buyer = access.as_buyer(user)
   forecast_for(db, buyer, samples.one(user, db, id))
 }
+
+export query list(user: User, db: State) -> List<Forecast> {
+  buyer = access.as_buyer(user)
+  samples.list(user, db).map(sample => forecast_for(db, buyer, sample))
+}

@@ -120,3 +120,36 @@ test "a buyer who is made staff stops seeing profit, even on a screen that's ope
     expect becomes_true(1m, () => not tab.is_visible("Estimated profit"))
   })
 }
+
+test "the comparison puts the most profitable first, and is refused to staff" {
+  play(() => {
+    buyer = signed_in("buyer")
+    _ = add_mug(buyer)
+    _ = add_sample(buyer, "Vase")
+    tote = add_sample(buyer, "Tote", Costs { setup: 700, unit: 5, audience: 100 })
+    report_all(buyer, tote, [9])
+    buyer.send(Server.samples.set_on_counter(tote, false))
+
+    rows = buyer.open_tab("/compare").texts(css("td")).chunks(7).map(cells => cells.join(" | "))
+    expect rows == [
+      "Mug Needs more answers | On | 5 | $10.00 | 100 | $300.00 | $7.00–$10.00, $22.00–$30.00",
+      "Tote Needs more answers | Off | 1 | $9.00 | 100 | -$300.00 | At no price",
+      "Vase | On | 0 | – | – | – | –",
+    ]
+    expect joined("ann").open_tab("/compare").is_visible("That's only for the shop's buyer.")
+  })
+}
+
+test "the buyer downloads the comparison as a spreadsheet" {
+  play(() => {
+    buyer = signed_in("buyer")
+    _ = add_mug(buyer)
+    tab = buyer.open_tab("/compare")
+    tab.click("Download")
+    lines = tab.downloads()[0].text().replace("\u{feff}", "").replace(`"`, "")
+    expect lines.lines() == [
+      "sample,currency,setup_cost,unit_cost,audience,asked,price,sales,profit,breaks_even",
+      "Mug,USD,500.00,2.00,125,5,10.00,100,300.00,7.00 to 10.00 and 22.00 to 30.00",
+    ]
+  })
+}

@@ -78,7 +78,16 @@ test "every screen fits a phone" with scenarios, test_tabs {
     scarf = busy_shop()
     tab = signed_in("buyer").open_tab("/")
     tab.resize(360, 740)
-    for address in ["/", "/samples/{scarf}", "/samples/{scarf}/edit", "/people", "/account"] {
+    for address in [
+      "/",
+      "/samples/{scarf}",
+      "/samples/{scarf}/edit",
+      "/samples/{scarf}?tab=answers",
+      "/samples/{scarf}?tab=profit",
+      "/compare",
+      "/people",
+      "/account",
+    ] {
       tab.visit(address)
       expect not tab.overflows_horizontally(css("html"))
     }

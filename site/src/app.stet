@@ -3,6 +3,7 @@ import calls { CallError }
 import site
 import ./layout { Lobby }
 import ./account_screen
+import ./compare_screen
 import ./counter_screen
 import ./details_screens
 import ./people_screen

@@ -62,6 +62,9 @@ view Navigation(is_buyer: Bool) {
       <Icon name={icons.store}/>"Counter"
     </a>
     if is_buyer {
+      <a href="/compare" aria-current={if @section == "compare" { "page" }}>
+        <Icon name={icons.scale}/>"Compare"
+      </a>
       <a href="/people" aria-current={if @section == "people" { "page" }}>
         <Icon name={icons.users}/>"People"
       </a>

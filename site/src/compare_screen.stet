@@ -1,0 +1,90 @@
+// The buyer's table of every sample at its best price, for choosing which to make.
+import browser
+import fields
+import icons { Icon }
+import extra/data_table
+import ../../share/money { Currency, Money, Price }
+import ../../src/forecasts { Forecast }
+import ./amounts
+import ./layout { Shell }
+import ./spreadsheet
+import ./verdict
+
+data ForecastRow {
+  id: Text,
+  name: Text,
+  place: Text,
+  asked: Int,
+  price: Price?,
+  sales: Int?,
+  profit: Money?,
+  break_even: Text,
+  is_uncertain: Bool,
+  currency: Currency,
+}
+
+ForecastRow is fields.Fields
+
+fn ForecastRow.new(forecast: Forecast) -> ForecastRow {
+  Forecast { sample, best, .. } = forecast
+  ForecastRow {
+    id: sample.id,
+    name: sample.product.name,
+    place: if sample.is_on_counter { "On" } else { "Off" },
+    asked: sample.demand.asked,
+    price: best?.price,
+    sales: best?.sales,
+    profit: best?.profit,
+    break_even: if sample.demand.asked == 0 { "–" } else { verdict.break_even_text(forecast) },
+    is_uncertain: verdict.caution(forecast) is not none,
+    currency: sample.currency,
+  }
+}
+
+view CompareScreen() at "/compare" in Shell {
+  live all_forecasts = await Server.forecasts.list()
+  live rows = @all_forecasts.map(forecast => ForecastRow(forecast))
+  live columns = [
+    data_table.column("name", "Sample", cell_class: "wrap"),
+    data_table.column("place", "Counter", filter: true),
+    data_table.column("asked", "Asked"),
+    data_table.column("price", "Price"),
+    data_table.column("sales", "Sales"),
+    data_table.column("profit", "Profit"),
+    data_table.column("break_even", "Breaks even", sortable: false, cell_class: "wrap"),
+  ]
+  live table = data_table.table(@rows, row => row.id, @columns, default_sort: "-profit")
+
+  <title>"Compare samples"</title>
+  <header>
+    <hgroup>
+      <h1>"Which are worth making?"</h1>
+      <p>"Estimates for each sample, at the price where it does best. Staff can't see this."</p>
+    </hgroup>
+    <button on.click={Files.download(File([spreadsheet.text_of(@all_forecasts)], "forecasts.csv"))}>
+      <Icon name={icons.download}/>"Download"
+    </button>
+  </header>
+  <data_table.DataTable table={@table} label="Samples" empty="Add a sample to see it here.">
+    view cell(row, field) { <ForecastCell row={row} field={field}/> }
+  </data_table.DataTable>
+}
+
+view ForecastCell(row: ForecastRow, field: Str) {
+  match field {
+    "name" => {
+      <a class="row-link" href="/samples/{row.id}?tab=profit">{row.name}</a>
+      if row.is_uncertain { " " <span class="badge warning">"Needs more answers"</span> }
+    }
+    "place" => "{row.place}"
+    "asked" => "{row.asked.with_commas()}"
+    "price" => "{amounts.price_or_dash(row.price, row.currency)}"
+    "sales" => if row.sales is some(sales) { "{sales.with_commas()}" } else { "–" }
+    "profit" => if row.profit is some(profit) {
+      <strong class={amounts.tone(profit)}>{amounts.full(profit, row.currency)}</strong>
+    } else {
+      "–"
+    }
+    else => "{row.break_even}"
+  }
+}
