@@ -5,11 +5,11 @@
 /* The headings are set like a gallery's labels. */
 :root { --font-heading: "Iowan Old Style", "Palatino Linotype", Palatino, Georgia, "Liberation Serif", serif }
 
-.brand { font-family: var(--font-heading); font-size: 1.15rem }
-.account-link { text-decoration: none }
+.brand { font-family: var(--font-heading); font-size: 1.15rem; white-space: nowrap }
 
-.lobby { max-width: 28rem; padding-top: 12vh }
-.lobby .brand { display: flex; gap: 0.6rem; align-items: center; justify-content: center; color: inherit; font-size: 1.6rem; text-decoration: none }
+.lobby { max-width: 28rem; padding-top: 10vh }
+.lobby hgroup { text-align: center }
+.lobby hgroup svg { display: block; width: 8rem; margin: 0 auto 1.25rem; fill: var(--selected); stroke: var(--chart-1); stroke-width: 2; stroke-linejoin: round }
 
 .sign-in { width: 100%; max-width: 24rem; margin-inline: auto }
 .signed-out { visibility: hidden }

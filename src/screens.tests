@@ -93,3 +93,27 @@ test "every screen fits a phone" with scenarios, test_tabs {
     }
   })
 }
+
+test "the profit screen draws the smallest and largest amounts" with scenarios, test_tabs {
+  play(() => {
+    buyer = signed_in("buyer")
+    costs = each(
+      Costs { setup: 0, unit: 0, audience: 1 },
+      Costs { setup: 0, unit: 0, audience: 100_000_000 },
+      Costs { setup: 10_000_000, unit: 100_000, audience: 100_000_000 },
+    )
+    vase = stock(buyer, "Vase", :other, costs)
+    report_all(buyer, vase, [0.01, each(0.01, 100_000)])
+    tab = buyer.open_tab("/samples/{vase}?tab=profit")
+    expect tab.count(css("polyline")) == 3 and tab.count(css(".sums dd")) == 9
+  })
+}
+
+test "nothing that the buyer clicks or types makes the page panic" with scenarios, test_tabs {
+  set_time_limit(2m)
+  play(() => {
+    scarf = busy_shop()
+    tab = signed_in("buyer").open_tab("/samples/{scarf}?tab={each("demand", "answers", "profit")}")
+    tab.run_random_steps(40)
+  })
+}

@@ -31,6 +31,11 @@ view NewSampleScreen() at "/samples/new" in Shell {
       }
     >
       <DetailsFields details={edit @draft} currency={@currency}/>
+      <p class="muted">
+        "Amounts are in "
+        <a href="/account">"the shop's currency"</a>
+        ", which is {@currency.code}."
+      </p>
       <footer>
         <button type="button" on.click={router.push("/")}>"Cancel"</button>
         <button class="primary">"Put on the counter"</button>

@@ -20,9 +20,17 @@ pub view Layout(children: view()) {
 }
 
 // Goes around the screens that need no account.
-pub view Lobby(children: view()) in Layout {
+pub view LobbyLayout(children: view()) in Layout { <Lobby>children()</Lobby> }
+
+pub view Lobby(children: view()) {
   <main class="flow narrow lobby">
-    <Brand/>
+    <hgroup>
+      <svg viewBox="0 0 120 44" aria-hidden="true">
+        <path d="M1 43V1H32V9H52V20H76V29H96V37H119V43Z"/>
+      </svg>
+      <h1>"What Visitors Would Pay"</h1>
+      <p>"Ask at the counter before you order the run."</p>
+    </hgroup>
     children()
   </main>
 }
@@ -37,10 +45,10 @@ pub view Shell(children: view()) in Layout {
 
   <div class="shell">
     <header>
-      <Brand/>
+      <a class="brand" href="/"><Icon name={icons.landmark}/>"What Visitors Would Pay"</a>
       <Navigation is_buyer={@is_buyer}/>
       <div class="row">
-        <a href="/account" aria-label="Settings" class="account-link"><Avatar name={@name}/></a>
+        <span class="row wide-only"><Avatar name={@name}/>{@name}</span>
         <button class="ghost small" on.click={Server.sign_out("/")}>"Sign out"</button>
       </div>
     </header>
@@ -48,10 +56,6 @@ pub view Shell(children: view()) in Layout {
   </div>
   <dialog.ConfirmDialog/>
   <toasts.ToastList/>
-}
-
-view Brand() {
-  <a class="brand" href="/"><Icon name={icons.landmark}/>"What Visitors Would Pay"</a>
 }
 
 view Navigation(is_buyer: Bool) {
@@ -69,6 +73,9 @@ view Navigation(is_buyer: Bool) {
         <Icon name={icons.users}/>"People"
       </a>
     }
+    <a href="/account" aria-current={if @section == "account" { "page" }}>
+      <Icon name={icons.settings}/>"Settings"
+    </a>
   </nav>
 }
 

@@ -1,5 +1,6 @@
 /* Both charts get the same gutter, so that their prices line up. */
-.outlook { --plot-gutter: 3.25rem; --plot-height: 11rem; gap: 1.5rem }
+.outlook { --plot-gutter: 3.25rem; --plot-height: 11rem; gap: 1.5rem }.alert { max-width: none }
+
 .profit-card { --plot-height: 15rem }
 h2 .badge { margin-left: 0.6rem }
 

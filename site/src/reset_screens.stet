@@ -1,13 +1,13 @@
 // A form that asks for a link by email, and the form that a reset link or an invitation opens.
 import router
 import ../../src/reset
-import ./layout { Field, Lobby }
+import ./layout { Field, LobbyLayout }
 
-view ForgotPassword() at "/forgot-password" in Lobby {
+view ForgotPassword() at "/forgot-password" in LobbyLayout {
   var is_sent = false
 
   <title>"Forgot your password?"</title>
-  <h1>"Forgot your password?"</h1>
+  <h2>"Forgot your password?"</h2>
   <form
     class="card"
     on.submit={
@@ -28,11 +28,11 @@ view ForgotPassword() at "/forgot-password" in Lobby {
 }
 
 // The mailed link is /reset#CODE. Opening a second one in the same tab changes only the code.
-view ChoosePassword() at "/reset" in Lobby {
+view ChoosePassword() at "/reset" in LobbyLayout {
   var is_set = false
 
   <title>"Choose a password"</title>
-  <h1>"Choose a password"</h1>
+  <h2>"Choose a password"</h2>
   if @is_set and router.fragment().is_empty() {
     <p role="status">"Your password has been set."</p>
     // Someone else may be signed in on this browser.
