@@ -35,7 +35,11 @@ fn ForecastRow.new(forecast: Forecast) -> ForecastRow {
     price: best?.price,
     sales: best?.sales,
     profit: best?.profit,
-    break_even: if sample.demand.asked == 0 { "–" } else { verdict.break_even_text(forecast) },
+    break_even: if sample.demand.asked == 0 {
+      "–"
+    } else {
+      verdict.break_even_ranges(forecast).join(", ")
+    },
     is_uncertain: verdict.caution(forecast) is not none,
     currency: sample.currency,
   }

@@ -5,6 +5,7 @@
 h2 .badge { margin-left: 0.6rem }
 
 .ranges { grid-column: span 2 }
+.ranges span { white-space: nowrap }
 .several dd { font-size: 1.25rem; line-height: 1.75 }
 
 aside { position: sticky; top: 4.5rem }

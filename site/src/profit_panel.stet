@@ -74,7 +74,13 @@ view Headline(forecast: Forecast, best: Estimate) {
     </div>
     <div><dt>"Estimated sales"</dt><dd>{best.sales.with_commas()}</dd></div>
     <div class="ranges" class.several={forecast.break_even.size > 1}>
-      <dt>"Breaks even"</dt><dd>{verdict.break_even_text(forecast)}</dd>
+      <dt>"Breaks even"</dt>
+      <dd>
+        for i, range in verdict.break_even_ranges(forecast) key i {
+          if i > 0 { ", " }
+          <span>{range}</span>
+        }
+      </dd>
     </div>
   </dl>
 }

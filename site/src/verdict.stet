@@ -4,9 +4,9 @@ import ../../share/money { Currency }
 import ../../src/forecasts { Forecast }
 import ./amounts
 
-pub fn break_even_text(forecast: Forecast) -> Text {
-  if forecast.break_even.is_empty() { return "At no price" }
-  forecast.break_even.map(range => range_text(range, forecast.sample.currency)).join(", ")
+pub fn break_even_ranges(forecast: Forecast) -> List<Text> {
+  if forecast.break_even.is_empty() { return ["At no price"] }
+  forecast.break_even.map(range => range_text(range, forecast.sample.currency))
 }
 
 fn range_text(range: PriceRange, currency: Currency) -> Text {
