@@ -1,0 +1,85 @@
+#!/usr/bin/env python3
+"""Reports 5,000 answers to the built server, far more than a shop gathers about one sample. It then
+restarts the server, and compares its forecast with one that's found by trying every price."""
+import contextlib
+import http.cookiejar
+import json
+import os
+import random
+import subprocess
+import tempfile
+import time
+import urllib.request
+import uuid
+from concurrent.futures import ThreadPoolExecutor
+from decimal import Decimal
+from fractions import Fraction
+
+EMAIL, PASSWORD = "buyer@example.com", "a-long-test-password"
+SETUP, UNIT, AUDIENCE = 300_000, 450, 1_000  # The costs are in cents.
+
+ORIGIN = os.environ["URL"]
+browser = urllib.request.build_opener(
+    urllib.request.ProxyHandler({}), urllib.request.HTTPCookieProcessor(http.cookiejar.CookieJar())
+)
+
+
+@contextlib.contextmanager
+def server(data):
+    settings = {"DATA": data, "ADMIN_EMAIL": EMAIL, "ADMIN_PASSWORD": PASSWORD}
+    process = subprocess.Popen([os.environ["PROGRAM"]], env=os.environ | settings)
+    try:
+        for _ in range(300):
+            with contextlib.suppress(OSError):
+                browser.open(f"{ORIGIN}/healthz", timeout=5)
+                break
+            time.sleep(0.1)
+        call("account/sign_in", email=EMAIL, password=PASSWORD)
+        yield
+    finally:
+        process.kill()
+        process.wait()
+
+
+def call(name, **arguments):
+    headers = {"Content-Type": "application/json", "Origin": ORIGIN, "Idempotency-Key": uuid.uuid4().hex}
+    request = urllib.request.Request(f"{ORIGIN}/_calls/{name}", json.dumps(arguments).encode(), headers)
+    return json.load(browser.open(request, timeout=30), parse_float=Decimal)
+
+
+def report(sample_id, answer):
+    offer = "no_interest" if answer is None else {"up_to": answer / 100}
+    call("answers/report", sample_id=sample_id, offer=offer)
+
+
+def cents(amount):
+    return int(Decimal(amount) * 100)
+
+
+def profit_at(price, answers):
+    buyers = sum(answer is not None and price <= answer for answer in answers)
+    return AUDIENCE * Fraction(buyers, len(answers)) * (price - UNIT) - SETUP
+
+
+def main():
+    rng = random.Random(1)
+    answers = [None if rng.random() < 0.3 else rng.randint(1, 3_000) for _ in range(5_000)]
+    costs = {"setup": SETUP / 100, "unit": UNIT / 100, "audience": AUDIENCE}
+
+    with tempfile.TemporaryDirectory() as data:
+        with server(data), ThreadPoolExecutor(4) as tills:
+            mug = call("samples/add", new={"product": {"name": "Mug"}, "costs": costs})
+            list(tills.map(lambda answer: report(mug, answer), answers))
+        with server(data):
+            forecast = call("forecasts/one", id=mug)
+
+    profits = {price: profit_at(price, answers) for price in range(1, max(filter(None, answers)) + 1)}
+    best = max(profits, key=lambda price: (profits[price], -price))
+    in_ranges = [p for r in forecast["break_even"] for p in range(cents(r["low"]), cents(r["high"]) + 1)]
+    assert forecast["sample"]["demand"]["asked"] == len(answers)
+    assert cents(forecast["best"]["price"]) == best
+    assert cents(forecast["best"]["profit"]) == profits[best] // 1
+    assert in_ranges and in_ranges == [price for price in profits if profits[price] >= 0]
+
+
+main()
