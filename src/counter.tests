@@ -1,6 +1,6 @@
 // Scenes of staff reporting answers through the page.
 import test_tabs { BrowserTab, css, role }
-import server/scenarios { TestClient, wait }
+import server/scenarios { TestClient, becomes_true, wait }
 import ../share/demand { Offer }
 import ./account { joined, signed_in }
 import ./answers { report_all }
@@ -43,6 +43,17 @@ test "a reload while Undo is offered doesn't tempt staff to report the answer ag
     tab.reload()
     expect not tab.has_text(css("body"), "may not have been saved")
     expect offers(buyer, mug) == [:up_to(10)]
+  })
+}
+
+test "a colleague's answer doesn't move the price buttons" {
+  play(() => {
+    (buyer, mug, tab) = at_the_till()
+    report_all(buyer, mug, [3])
+    expect becomes_true(15s, () => not tab.is_visible("No answers yet"))
+    expect tab.texts(css(".quick-prices button"))[0] == "$5"
+    tab.reload()
+    expect tab.texts(css(".quick-prices button"))[0] == "$3"
   })
 }
 

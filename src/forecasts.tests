@@ -7,6 +7,7 @@ import ./answers { report_all }
 import ./main { play }
 import ./people { invited }
 import ./samples { add_sample }
+import ./staircase { dot_position }
 
 with scenarios, test_tabs
 
@@ -45,6 +46,7 @@ test "the chart draws profit as a sawtooth, with a band for each range" {
       == ["-$600", "-$400", "-$200", "$0", "$200", "$400"]
     expect tab.attribute(css(".above polyline"), "points") == "5,90 25,10 25.03,69.98 75,20"
     expect tab.texts(css(".best")) == ["Best: $10"]
+    expect dot_position(tab, ".profit-card") == "25,10"
 
     plot = tab.bounding_box(css(".profit-card .plot"))
     edges = tab.bounding_boxes(css(".band")).flat_map(band => [band.x, band.x + band.width])

@@ -1,5 +1,5 @@
 import test_tabs { css }
-import server/scenarios { TestClient, anonymous }
+import server/scenarios { TestClient, anonymous, wait }
 import ./account { joined, signed_in }
 import ./answers { asked_about, report_all }
 import ./main { play }
@@ -76,6 +76,18 @@ test "the buyer adds a sample, is told of a mistake, and then edits it" with tes
     expect tab.texts(css("h1")) == ["Cup"]
     saved = buyer.send(Server.samples.details(buyer.send(Server.samples.list())[0].id))
     expect saved == details_for("Cup", Costs { setup: 500, unit: 3.25, audience: 2_000 })
+  })
+}
+
+test "costs that were typed and not saved aren't kept on the device" with test_tabs {
+  play(() => {
+    buyer = signed_in("buyer")
+    mug = add_sample(buyer, "Mug")
+    tab = buyer.open_tab(each("/samples/{mug}/edit", "/samples/new"))
+    tab.type("Setup cost", "4321")
+    wait(5s)
+    tab.reload()
+    expect not tab.value("Setup cost").contains("4321")
   })
 }
 

@@ -19,6 +19,7 @@ test "the buyer chooses the currency, until a visitor has answered" {
     tab.type("Currency", "eur")
     tab.click("Save currency")
     expect tab.is_visible("Visitors have answered in GBP, so the currency can't change now.")
+    expect joined("ann").open_tab("/").is_visible("Half would pay £9")
   })
 }
 

@@ -1,5 +1,5 @@
 // Scenes that read back the demand as it's drawn, and compare it with answers worked out by hand.
-import test_tabs { css }
+import test_tabs { BrowserTab, css }
 import server/scenarios { becomes_true }
 import ./account { joined, signed_in }
 import ./answers { report_all }
@@ -7,6 +7,14 @@ import ./main { play }
 import ./samples { add_sample }
 
 with scenarios, test_tabs
+
+// Returns how far across and down a chart its dot is, out of 100.
+pub fn dot_position(tab: BrowserTab, chart: Str) -> Text {
+  (plot, dot) = (tab.bounding_box(css("{chart} .plot")), tab.bounding_box(css("{chart} .dot")))
+  across = 100.0 * (dot.x + dot.width / 2.0 - plot.x) / plot.width
+  down = 100.0 * (dot.y + dot.height / 2.0 - plot.y) / plot.height
+  "{across.to_fixed(0)},{down.to_fixed(0)}"
+}
 
 test "the staircase and its figures follow a colleague's answers" {
   play(() => {
@@ -38,6 +46,7 @@ test "pointing at the staircase reads off the nearest step, and the arrow keys m
     tab = buyer.open_tab("/samples/{mug}")
     tab.point_at(css(".plot"), tab.bounding_box(css(".plot")).width * 0.7, 20.0)
     expect tab.texts(css(".demand-reading")) == ["At $20.00, 1 of 5 would buy (20%)"]
+    expect dot_position(tab, ".chart") == "80,80"
     for _ in 0..3 { tab.press_in(css(".plot"), "left") }
     expect tab.texts(css(".demand-reading")) == ["At $8.00, 4 of 5 would buy (80%)"]
   })
@@ -54,5 +63,9 @@ test "each card on the counter sums up its own sample" {
       == ["No answers yet", "1 of 3 interested", "Half would pay $12.50"]
     expect tab.texts(css(".heading p"))
       == ["0 visitors asked", "3 visitors asked", "4 visitors asked"]
+
+    // The tote's one step is a third of the way up, since the uninterested count too.
+    expect tab.attribute(css(".sample-card:nth-child(2) polyline"), "points")
+      == "0,66.67 75,66.67 75,100"
   })
 }
