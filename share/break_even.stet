@@ -24,7 +24,6 @@ pub fn ranges(demand: Demand, costs: Costs) -> List<PriceRange> {
 
   var found = List<PriceRange>()
   for at in 0..demand.steps.size {
-    invariant every range in found { range.low >= costs.unit }
     invariant every price: Price {
       is_done = at > 0 and price <= demand.steps[at - 1].price
       found.any(range => range.has(price)) == (is_done and breaks_even(demand, costs, price))

@@ -52,20 +52,13 @@ fn steps_of(prices: [Price]) -> List<Step> {
 
   var steps = List<Step>()
   for at, price in prices {
-    invariant is_staircase(steps, prices.size)
-    invariant every step in steps {
-      at > 0 and step.price <= prices[at - 1] and step.buyers > prices.size - at
-    }
-
     invariant at == 0 or (steps.size > 0 and steps[steps.size - 1].price == prices[at - 1])
+
+    // Each step comes from the first answer that's above the step before.
     invariant every i, step in steps {
       first = prices.size - step.buyers
-      prices[first] == step.price
-        and (if i == 0 {
-          first == 0
-        } else {
-          first > 0 and prices[first - 1] == steps[i - 1].price
-        })
+      follows_on = i > 0 and first > 0 and prices[first - 1] == steps[i - 1].price
+      prices[first] == step.price and (follows_on or (i == 0 and first == 0))
     }
 
     // Everyone from here on offered this much or more.
@@ -112,8 +105,6 @@ proof fn count_from(prices: [Price], price: Price, first: Int) {
   require first == 0 or prices[first - 1] < price
   require first == prices.size or price <= prices[first]
   claim prices.count(most => price <= most) == prices.size - first
-
-  count_join(prices[..first], prices[first..], most => price <= most)
 }
 
 // Leaving out the uninterested loses no buyer.

@@ -39,7 +39,7 @@ pub fn estimate(demand: Demand, costs: Costs, price: Price) -> Estimate {
 }
 
 pub fn best_price(demand: Demand, costs: Costs) -> Price? {
-  claim (result is none) == (demand.interested() == 0)
+  claim (result is none) == (demand.buyers_at(0.01) == 0)
 
   // The buyer is never told to charge a price that nobody would pay.
   claim if result is some(best) { demand.buyers_at(best) > 0 }
