@@ -6,7 +6,6 @@ import settings
 import system
 import server/backend
 import server/built_page
-import server/compression
 import server/config
 import server/earlier_pages
 import server/http
@@ -47,7 +46,6 @@ fn main() {
           router.public_page("GET /*", page)
           router.health("/healthz", () => true)
         },
-        order: compression.Gzipped(),
       )
     })
   }
