@@ -65,9 +65,9 @@ test "a stranger can't report or read an answer, and nobody can for a sample tha
 
 test "answers from several tills at once are all counted" {
   play(() => {
+    mug = add_sample(signed_in("buyer"), "Mug")
+    tills = ["ann", "bo", "cy"].map(name => joined(name))
     simulate(only: [], () => {
-      mug = add_sample(signed_in("buyer"), "Mug")
-      tills = ["ann", "bo", "cy"].map(name => joined(name))
       _ = tasks.map_index(6, i => tills[i % 3].post_call(Server.answers.report(mug, :up_to(9))))
       expect asked_about(tills[0], mug) == 6
     })
