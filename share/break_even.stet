@@ -14,9 +14,25 @@ spec fn breaks_even(demand: Demand, costs: Costs, price: Price) -> Bool {
   demand.buyers_at(price) > 0 and exact_profit(demand, costs, price) >= 0
 }
 
+// The ranges run from low to high, and at least one price lies between any two.
+spec fn are_apart(found: [PriceRange]) -> Bool {
+  every later in 0..found.size {
+    every earlier in 0..later { found[earlier].high.units + 1 < found[later].low.units }
+  }
+}
+
 pub fn ranges(demand: Demand, costs: Costs) -> List<PriceRange> {
   claim every price: Price {
     result.any(range => range.has(price)) == breaks_even(demand, costs, price)
+  }
+
+  claim are_apart(result)
+
+  // A range is only split where the buyer would lose money, at every price in the gap.
+  claim every at in 1..result.size {
+    every price: Price {
+      if result[at - 1].high < price < result[at].low { exact_profit(demand, costs, price) < 0 }
+    }
   }
 
   // The buyer is never told that a price below the unit cost breaks even.
@@ -28,6 +44,8 @@ pub fn ranges(demand: Demand, costs: Costs) -> List<PriceRange> {
       is_done = at > 0 and price <= demand.steps[at - 1].price
       found.any(range => range.has(price)) == (is_done and breaks_even(demand, costs, price))
     }
+
+    invariant are_apart(found)
 
     if range_on_step(demand, costs, at) is some(range) { join(edit found, range) }
   }
@@ -66,6 +84,8 @@ fn margin_needed(costs: Costs, buyers: Size, asked: Size) -> i128 {
 
 // Adds a range, or extends the last one if there's no price between them.
 fn join(edit found: List<PriceRange>, range: PriceRange) {
+  proved require are_apart(found) and found.all(it => it.high < range.low)
+  claim are_apart(found)
   claim every price: Price {
     found.any(it => it.has(price)) == ((old found).any(it => it.has(price)) or range.has(price))
   }

@@ -15,6 +15,14 @@ test "a steep drop splits the range in two" {
   expect written(demand_of([10, 10, 10, 30]), costs) == ["7.00 to 10.00", "22.00 to 30.00"]
 }
 
+test "a loss at just one price splits the range, and breaking even there doesn't" {
+  // From 10.01 on there are 100 sales, which pay for a setup of 1,001 at that very price.
+  demand = demand_of([10, 20])
+  expect written(demand, Costs { setup: 1_001, unit: 0, audience: 200 }) == ["5.01 to 20.00"]
+  expect written(demand, Costs { setup: 1_001.01, unit: 0, audience: 200 })
+    == ["5.01 to 10.00", "10.02 to 20.00"]
+}
+
 test "a profit of exactly zero breaks even, and a cent less doesn't" {
   expect written(demand_of([10]), Costs { setup: 800, unit: 2, audience: 100 })
     == ["10.00 to 10.00"]
