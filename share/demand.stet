@@ -32,6 +32,8 @@ pub fn from_offers(offers: [Offer]) -> Demand {
     result.buyers_at(price) == offers.count(offer => offer is :up_to(most) and price <= most)
   }
 
+  claim result.uninterested() == offers.count(offer => offer is :no_interest)
+
   prices = offers.filter_map(offer => offer.price()).sorted()
   prove every price: Price {
     prices.count(most => price <= most)
@@ -84,10 +86,20 @@ pub fn Demand.interested(self) -> Size { @steps.first()?.buyers else 0 }
 
 pub fn Demand.uninterested(self) -> Size { @asked - @interested() }
 
-pub fn Demand.highest_offer(self) -> Price? { @steps.last()?.price }
+pub fn Demand.highest_offer(self) -> Price? {
+  claim every price: Price {
+    (result is some(most) and price <= most) == (@buyers_at(price) > 0)
+  }
+
+  @steps.last()?.price
+}
 
 // The highest price at which at least half of all who were asked would buy.
 pub fn Demand.half_would_pay(self) -> Price? {
+  claim every price: Price {
+    (result is some(most) and price <= most) == (@asked > 0 and 2 * @buyers_at(price) >= @asked)
+  }
+
   @steps.last_where(step => 2 * step.buyers >= @asked)?.price
 }
 

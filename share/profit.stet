@@ -14,6 +14,27 @@ pub spec fn exact_profit(demand: Demand, costs: Costs, price: Price) -> Int {
 pub data Estimate { price: Price, buyers: Size, sales: Int, profit: Money }
 
 pub fn estimate(demand: Demand, costs: Costs, price: Price) -> Estimate {
+  claim result.price == price and result.buyers == demand.buyers_at(price)
+
+  // Sales are the buyers' share of the audience, to the nearest item. A half is rounded up.
+  claim if demand.asked > 0 {
+    excess = result.sales * demand.asked - costs.audience * demand.buyers_at(price)
+    -demand.asked < 2 * excess <= demand.asked
+  }
+
+  // Before anyone is asked nothing is expected to sell, and the setup cost is lost.
+  claim if demand.asked == 0 {
+    result.sales == 0 and result.profit.units == -costs.setup.units
+  }
+
+  // The buyer is never promised more sales than there are people.
+  claim 0 <= result.sales <= costs.audience
+
+  // A loss is never shown as breaking even, nor breaking even as a loss.
+  claim if demand.asked > 0 {
+    (result.profit >= 0) == (exact_profit(demand, costs, price) >= 0)
+  }
+
   // The profit is the exact one, rounded down to the cent.
   claim if demand.asked > 0 {
     0 <= exact_profit(demand, costs, price) - result.profit.units * demand.asked < demand.asked

@@ -17,6 +17,12 @@ test "profit is rounded down, and sales to the nearest" {
   expect estimate(demand, mug_costs, 6).sales == 333
 }
 
+test "half a sale is rounded up, and a third of one down" {
+  costs = Costs { ..mug_costs, audience: 1 }
+  expect estimate(demand_of([5], uninterested: 1), costs, 5).sales == 1
+  expect estimate(demand_of([5], uninterested: 2), costs, 5).sales == 0
+}
+
 test "a price that nobody would pay loses the setup cost" {
   expect estimate(demand_of([]), mug_costs, 9).profit == -1_000
   expect estimate(demand_of([8]), mug_costs, 9).profit == -1_000
