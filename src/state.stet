@@ -34,6 +34,14 @@ pub type State {
 
 pub State is store.Tables
 
+// Every sample has costs, and no costs or answers outlive their sample.
+spec fn State.is_whole(self) -> Bool {
+  every id: Text { (@samples.row(id) is none) == (@costs.row(id) is none) }
+    and every key: (Text, Text) { @answers.row(key) is none or @samples.row(key.0) is not none }
+}
+
+pub proof fn new_shop_is_whole() { claim State {}.is_whole() }
+
 pub const database = saved_state.Database<State>.new()
 
 // Users sign in with an email address that they've shown is theirs. Their session is in a cookie.
@@ -93,6 +101,10 @@ pub State is saved_state.Stored {
     kept_currency =
       tx.keeps_rule("only the buyer sets the currency, before any answer", is_currency_safe)
     proved require kept_currency
+
+    if not tx.skips_proof {
+      proved require if before.is_whole() { after.is_whole() }
+    }
   }
 
   fn invariants(before: State, after: State, edit checks: saved_state.Checks) {
@@ -111,5 +123,6 @@ pub State is saved_state.Stored {
         (id, _, _) => samples.has(id) or answers.count_under(id) == 0,
       )
     checks.guard_rule("no answer outlives its sample", have_samples)
+    proved require if before.is_whole() and checks.have_passed() { after.is_whole() }
   }
 }
