@@ -21,7 +21,7 @@ pub fn as_buyer(user: User) -> Buyer {
 
 // Gives each sample with its id, newest first.
 pub fn samples(db: State, _user: User) -> List<(Text, Sample)> {
-  db.samples.all().reversed().map(row => (row.key(), row.value()))
+  db.samples.all().reversed().to_list()
 }
 
 pub fn sample(db: State, _user: User, id: Str) -> Sample {
@@ -49,7 +49,11 @@ pub fn set_costs(edit db: State, _buyer: Buyer, sample_id: Str, new_costs: Costs
 
 // Gives each of a sample's answers with its id, newest first.
 pub fn answers(db: State, _user: User, sample_id: Str) -> List<(Text, Answer)> {
-  db.answers.all().under(sample_id).reversed().map(row => (row.key().1, row.value()))
+  claim is_permutation(result, db.answers_about(sample_id))
+
+  rows = db.answers.all().under(sample_id).reversed().to_list()
+  proof same_rows(rows, db.answers.entries().filter(((key, _)) => key.0 == sample_id))
+  rows.map(((key, answer)) => (key.1, answer))
 }
 
 // Returns why `user` may not remove an answer, or none if they may. The list asks this too, so the
@@ -75,4 +79,34 @@ pub fn answer_to_remove(db: State, user: User, sample_id: Str, id: Str) -> Answe
     else fail calls.not_found("That answer has already been removed.")
   if removal_refusal(user, about, answer) is some(reason) { fail calls.forbidden(reason) }
   answer
+}
+
+// ## For the proof
+
+// If two lists have the same rows and neither has a key twice, they differ only in their order.
+proof fn same_rows<K: Exact, V: Exact>(a: [(K, V)], b: [(K, V)]) {
+  require a.all_distinct(row => row.0) and b.all_distinct(row => row.0)
+  require every row in a {
+    any other in b { identical(row, other) }
+  }
+
+  require every row in b {
+    any other in a { identical(row, other) }
+  }
+
+  claim is_permutation(a, b)
+
+  prove every row in a + b { a.count_of(row) == b.count_of(row) } by {
+    at_most_once(a, row)
+    at_most_once(b, row)
+    count_of_identical(a, row)
+    count_of_identical(b, row)
+  }
+}
+
+proof fn at_most_once<K: Exact, V: Exact>(rows: [(K, V)], row: (K, V)) {
+  require rows.all_distinct(it => it.0)
+  claim rows.count_of(row) <= 1
+
+  if rows.size > 0 { at_most_once(rows[..rows.size - 1], row) }
 }

@@ -4,7 +4,7 @@ import server/backend { Tx, User }
 import ../share/costs { Costs }
 import ../share/demand
 import ../share/demand { Demand }
-import ../share/money { Currency }
+import ../share/money { Currency, Price }
 import ../share/product { Product }
 import ./access
 import ./state { State }
@@ -21,7 +21,22 @@ pub data Sample {
 // All that the buyer records about a sample.
 pub data Details { product: Product, costs: Costs }
 
+// It's as it was saved, and its staircase counts each of its own answers once, and no others.
+pub spec fn Sample.is_true_to(self, db: State) -> Bool {
+  given = db.answers_about(@id)
+  db.samples.row(@id) == state.Sample { product: @product, is_on_counter: @is_on_counter }
+    and @currency == db.currency
+    and @demand.asked == given.size
+    and every price: Price {
+      @demand.buyers_at(price)
+        == given.count(((_, answer)) => answer.offer is :up_to(most) and price <= most)
+    }
+}
+
 fn shown(db: State, user: User, id: Str, saved: state.Sample) -> Sample {
+  claim result.id == id
+  claim if db.samples.row(id) == saved { result.is_true_to(db) }
+
   offers = access.answers(db, user, id).map(((_, answer)) => answer.offer)
   Sample {
     id,
@@ -33,10 +48,17 @@ fn shown(db: State, user: User, id: Str, saved: state.Sample) -> Sample {
 }
 
 export query list(user: User, db: State) -> List<Sample> {
+  claim succeeds and every sample in result { sample.is_true_to(db) }
+  claim succeeds and result.size == db.samples.size()
+  claim succeeds and every id: Text { db.samples.has(id) == result.any(sample => sample.id == id) }
+
   access.samples(db, user).map(((id, saved)) => shown(db, user, id, saved))
 }
 
 export query one(user: User, db: State, id: Text) -> Sample {
+  claim succeeds == db.samples.has(id)
+  claim if succeeds { result.id == id and result.is_true_to(db) }
+
   shown(db, user, id, access.sample(db, user, id))
 }
 

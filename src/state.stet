@@ -42,6 +42,13 @@ spec fn State.is_whole(self) -> Bool {
 
 pub proof fn new_shop_is_whole() { claim State {}.is_whole() }
 
+// A sample's answers with their ids. This looks through all that are saved, as the code never does.
+pub spec fn State.answers_about(self, sample_id: Str) -> [(Text, Answer)] {
+  @answers.entries()
+    .filter(((key, _)) => key.0 == sample_id)
+    .map(((key, answer)) => (key.1, answer))
+}
+
 pub const database = saved_state.Database<State>.new()
 
 // Users sign in with an email address that they've shown is theirs. Their session is in a cookie.
