@@ -35,7 +35,13 @@ const no_such_sample = "That sample isn't here. The buyer may have deleted it."
 // Costs belong to the role and not to one person, so they outlast a change of buyer.
 const costs_owner = "buyer"
 
+pub spec fn has_costs(db: State, sample_id: Str, saved: Costs) -> Bool {
+  db.costs.row(sample_id) == Private(costs_owner, Costing { costs: saved })
+}
+
 pub fn costs(db: State, _buyer: Buyer, sample_id: Str) -> Costs {
+  claim if succeeds { has_costs(db, sample_id, result) }
+
   stored = db.costs.get(sample_id) else fail calls.not_found(no_such_sample)
   stored.read(private_rows.read_as(costs_owner))?.costs
     else panic("set_costs gives every row that owner")

@@ -35,7 +35,7 @@ pub type State {
 pub State is store.Tables
 
 // Every sample has costs, and no costs or answers outlive their sample.
-spec fn State.is_whole(self) -> Bool {
+pub spec fn State.is_whole(self) -> Bool {
   every id: Text { (@samples.row(id) is none) == (@costs.row(id) is none) }
     and every key: (Text, Text) { @answers.row(key) is none or @samples.row(key.0) is not none }
 }
