@@ -34,6 +34,16 @@ export mutation report(
   sample_id: Text,
   offer: Offer,
 ) -> Text {
+  claim succeeds == (old db.samples.row(sample_id)?.is_on_counter == true)
+
+  // It saves just what was said, as an answer of its own, even if another visitor said the same.
+  claim if succeeds {
+    key = (sample_id, result)
+    old db.answers.row(key) is none
+      and db.answers.row(key)?.offer == offer
+      and db.answers.differs_only_at(old db.answers, key)
+  }
+
   if not access.sample(db, user, sample_id).is_on_counter {
     fail calls.invalid("This sample has been taken off the counter, so that answer wasn't saved.")
   }
@@ -50,6 +60,9 @@ export mutation report(
 
 // An answer never changes, so its id is enough to say which one the person saw.
 export mutation remove(user: User, edit db: State, sample_id: Text, id: Text) {
+  claim if succeeds { db.answers.row((sample_id, id)) is none }
+  claim db.answers.differs_only_at(old db.answers, (sample_id, id))
+
   _ = access.answer_to_remove(db, user, sample_id, id)
   db.answers.remove((sample_id, id))
 }

@@ -7,6 +7,7 @@ import ../share/demand { Demand }
 import ../share/money { Currency, Price }
 import ../share/product { Product }
 import ./access
+import ./roles
 import ./state { State }
 
 // A sample as anyone in the shop may see it.
@@ -64,15 +65,37 @@ export query one(user: User, db: State, id: Text) -> Sample {
 
 // ## For the buyer
 
+spec fn Details.are_saved(self, db: State, id: Str) -> Bool {
+  db.samples.row(id)?.product == @product and access.has_costs(db, id, @costs)
+}
+
+// Every other sample keeps its details, its costs and its answers.
+spec fn leaves_others(before: State, after: State, id: Str) -> Bool {
+  after.samples.differs_only_at(before.samples, id)
+    and after.costs.differs_only_at(before.costs, id)
+    and every key: (Text, Text) {
+      key.0 == id or after.answers.row(key) == before.answers.row(key)
+    }
+}
+
 fn details_of(db: State, user: User, id: Str) -> Details {
   costs = access.costs(db, access.as_buyer(user), id)
   Details { product: access.sample(db, user, id).product, costs }
 }
 
-export query details(user: User, db: State, id: Text) -> Details { details_of(db, user, id) }
+export query details(user: User, db: State, id: Text) -> Details {
+  claim if succeeds { result.are_saved(db, id) }
+
+  details_of(db, user, id)
+}
 
 // Returns the new sample's id.
 export mutation add(user: User, edit db: State, edit tx: Tx, new: Details) -> Text {
+  claim succeeds == roles.is_buyer(user.role)
+  claim if succeeds {
+    new.are_saved(db, result) and leaves_others(old db, db, result)
+  }
+
   buyer = access.as_buyer(user)
   id = tx.new_id()
   db.samples.insert(id, state.Sample { product: new.product })
@@ -81,6 +104,10 @@ export mutation add(user: User, edit db: State, edit tx: Tx, new: Details) -> Te
 }
 
 export mutation update(user: User, edit db: State, id: Text, change: Edit<Details>) -> Details {
+  claim if succeeds { result == change.over(details_of(old db, user, id)) }
+  claim if succeeds { result.are_saved(db, id) and leaves_others(old db, db, id) }
+  claim identical(db.answers, old db.answers)
+
   buyer = access.as_buyer(user)
   edited = change.over(details_of(db, user, id))
   db.samples.put(id, state.Sample { ..access.sample(db, user, id), product: edited.product })
@@ -95,6 +122,9 @@ export mutation set_on_counter(user: User, edit db: State, id: Text, is_on_count
 
 // `seen` has the demand, so answers that the buyer hasn't been told of aren't deleted with it.
 export mutation delete(user: User, edit db: State, seen: Seen<Sample>) {
+  claim if succeeds { not db.samples.has(seen.value.id) }
+  claim leaves_others(old db, db, seen.value.id)
+
   _ = access.as_buyer(user)
   id = seen.value.id
   seen.check_unchanged(shown(db, user, id, access.sample(db, user, id)))
