@@ -128,7 +128,7 @@ export mutation delete(user: User, edit db: State, seen: Seen<Sample>) {
   _ = access.as_buyer(user)
   id = seen.value.id
   seen.check_unchanged(shown(db, user, id, access.sample(db, user, id)))
-  for key in db.answers.all().under(id).keys() { db.answers.remove(key) }
+  _ = db.answers.remove_range(:under(id))
   db.costs.remove(id)
   db.samples.remove(id)
 }
