@@ -1,3 +1,4 @@
+import calls { Edit }
 import server/access_test { Customer }
 import server/scenarios { anonymous }
 import server/two_worlds
@@ -6,7 +7,8 @@ import ./account { joined, signed_in }
 import ./answers { report_all }
 import ./main { play }
 import ./people { invited }
-import ./samples { add_sample, details_for }
+import ./samples { Details, add_sample, details_for, usual_costs }
+import ./forecasts
 
 // This finds each export by itself, and fails if one lets staff use what's the buyer's, or see or
 // change what's a colleague's and isn't listed here as shared.
@@ -38,12 +40,14 @@ test "only the buyer can tell what someone's email address is" with scenarios {
   })
 }
 
+const cheap = Costs { setup: 10, unit: 1, audience: 9_000 }
+const dear = Costs { setup: 75_000, unit: 40, audience: 20 }
+
 test "nothing that staff read or do depends on a sample's costs" with scenarios {
   set_time_limit(5m)
   two_worlds.run(play, worlds => {
     (buyer, ann) = (signed_in("buyer"), joined("ann"))
-    profitable = details_for("Mug", Costs { setup: 10, unit: 1, audience: 9_000 })
-    ruinous = details_for("Mug", Costs { setup: 75_000, unit: 40, audience: 20 })
+    (profitable, ruinous) = (details_for("Mug", cheap), details_for("Mug", dear))
     _ = worlds.secretly_either(
       owner: buyer,
       outsiders: [ann, anonymous()],
@@ -52,6 +56,41 @@ test "nothing that staff read or do depends on a sample's costs" with scenarios 
     )
     report_all(ann, ann.send(Server.samples.list())[0].id, [8, 12], uninterested: 1)
   })
+}
+
+test "neither staff nor a former buyer can tell what the costs were changed to, or that they were"
+    with scenarios {
+  set_time_limit(5m)
+  other_costs = each(dear, usual_costs)
+  two_worlds.run(play, worlds => {
+    (buyer, ann, (di, di_id)) = (signed_in("buyer"), joined("ann"), invited("di", :buyer))
+
+    // Di made the sample and knew its costs, and keeps the session that she had as a buyer.
+    mug = add_sample(di, "Mug")
+    report_all(ann, mug, [8, 12], uninterested: 1)
+    _ = di.send(Server.forecasts.one(mug))
+    buyer.send(Server.people.set_role(di_id, :staff))
+
+    _ = worlds.secretly_either(
+      owner: buyer,
+      outsiders: [ann, di, anonymous()],
+      () => buyer.post_call(Server.samples.update(mug, costs_edit(usual_costs, cheap))),
+      () => buyer.post_call(Server.samples.update(mug, costs_edit(usual_costs, other_costs))),
+    )
+
+    // An edit is refused if it starts from the wrong costs, which mustn't let anyone test a guess.
+    for outsider in [ann, di] {
+      _ = outsider.post_call(Server.samples.update(mug, costs_edit(cheap, cheap)))
+      report_all(outsider, mug, [9])
+    }
+
+    // The server draws each visit's first screen.
+    worlds.also_get(["/", "/compare", "/samples/{mug}?tab=profit", "/samples/{mug}/edit"])
+  })
+}
+
+fn costs_edit(was: Costs, now: Costs) -> Edit<Details> {
+  Edit.of(details_for("Mug", was), details_for("Mug", now))
 }
 
 // This is called for each of two users, on one server. What the test calls staff is our buyer.
