@@ -1,4 +1,6 @@
 // Scenes of staff reporting answers through the page.
+import calls { Seen }
+import test_server
 import test_tabs { BrowserTab, css, role }
 import server/scenarios { TestClient, becomes_true, wait }
 import ../share/demand { Offer }
@@ -92,14 +94,120 @@ test "a tap is counted once, whatever the network does" {
   })
 }
 
-test "staff are told if an answer couldn't be sent" {
+// Reports an answer by its button if it has one, and otherwise types it.
+fn enter(tab: BrowserTab, offer: Offer) {
+  match offer {
+    :no_interest => tab.click("No interest")
+    :up_to(price) if price == 10 => tab.click("$10")
+    :up_to(price) => {
+      tab.type("Another amount", "{price}")
+      tab.click("Record")
+    }
+  }
+}
+
+fn shows(tab: BrowserTab, text: Str) -> Bool { tab.has_text(css("body"), text) }
+
+test "two visitors who give the same answer are both counted, whatever the network does" {
   play(() => {
-    (_, _, tab) = at_the_till()
+    (buyer, mug, tab) = at_the_till()
+    offer: Offer = each(:no_interest, :up_to(10), :up_to(13))
+    tab.set_network(
+      each(:late_request(2s), :late_reply(2s), :lost_request(1), :lost_reply(1), :repeat(5s))
+    )
+    enter(tab, offer)
+    enter(tab, offer)
+    wait(45s)
+    expect offers(buyer, mug) == [offer, offer] and not shows(tab, "counted")
+  })
+}
+
+test "answers that are on their way are saved in order, even if staff move on" {
+  play(() => {
+    (buyer, mug, tab) = at_the_till()
+    tab.set_network(:late_request(2s))
+    for offer in [Offer.no_interest, :up_to(13), :no_interest] { enter(tab, offer) }
+    tab.click(each("Counter", "Sign out"))
+    wait(45s)
+    expect offers(buyer, mug) == [:no_interest, :up_to(13), :no_interest]
+  })
+}
+
+test "after a tap that's in doubt, the same tap isn't passed off as recorded" {
+  play(() => {
+    (buyer, mug, tab) = at_the_till()
+    (offer, text) = each((Offer.no_interest, "No interest"), (Offer.up_to(13), "$13.00"))
+    tab.set_network(:lost_reply(test_server.every_time))
+    enter(tab, offer)
+    wait(1m)
+    tab.set_network(:ok)
+    wait(10m)
+    expect shows(tab, "May not be counted: {text} for Mug. Look under Answers")
+
+    // The page can't tell another visitor from a second try, so it holds this one back, and says
+    // so.
+    enter(tab, offer)
+    wait(1m)
+    expect shows(tab, "Not counted: {text} for Mug. Your earlier try was saved")
+    expect offers(buyer, mug) == [offer]
+
+    enter(tab, offer)
+    expect tab.is_visible("Recorded: {text}") and offers(buyer, mug) == [offer, offer]
+    tab.click("Undo")
+    expect offers(buyer, mug) == [offer]
+  })
+}
+
+test "after a tap that never arrived, the same tap is counted at once" {
+  play(() => {
+    (buyer, mug, tab) = at_the_till()
+    tab.set_network(each(:lost_request(test_server.every_time), :offline))
+    tab.click("No interest")
+    wait(1m)
+    tab.set_network(:ok)
+    wait(10m)
+    expect shows(tab, "counted: No interest for Mug.") and offers(buyer, mug).is_empty()
+    tab.click("No interest")
+    expect tab.is_visible("Recorded: No interest") and offers(buyer, mug) == [:no_interest]
+  })
+}
+
+test "staff are told of each answer that couldn't be sent, until they dismiss it" {
+  play(() => {
+    (buyer, mug, tab) = at_the_till()
     tab.set_network(:offline)
-    tab.click("$10")
+    for offer in [Offer.up_to(10), :up_to(13)] { enter(tab, offer) }
     expect not tab.is_visible("Recorded: $10.00")
     wait(1m)
-    expect tab.has_text(css("body"), "The server can't be reached")
+    tab.set_network(:ok)
+    tab.click("No interest")
+    wait(10m)
+    expect shows(tab, "Not counted: $10.00 for Mug. The server can't be reached")
+    expect shows(tab, "Not counted: $13.00 for Mug. The server can't be reached")
+    expect offers(buyer, mug) == [:no_interest]
+  })
+}
+
+test "staff are told if a reload lost an answer that was waiting its turn" {
+  play(() => {
+    (buyer, mug, tab) = at_the_till()
+    tab.set_network(:late_request(2s))
+    tab.click("$10")
+    tab.click("No interest")
+    tab.reload()
+    wait(20s)
+    expect shows(tab, "Your last change wasn't saved") and offers(buyer, mug) == [:up_to(10)]
+  })
+}
+
+test "staff are told if the buyer deleted the sample just before their answer came" {
+  play(() => {
+    (buyer, mug, tab) = at_the_till()
+    tab.set_network(:late_request(2s))
+    tab.click("$10")
+    buyer.send(Server.samples.delete(Seen.of(buyer.send(Server.samples.one(mug)))))
+    wait(8s)
+    expect shows(tab, "Not counted: $10.00 for Mug. That sample isn't here.")
   })
 }
 

@@ -1,4 +1,5 @@
 // Where staff report an answer. They may have a queue, so most answers take one tap.
+import calls { CallError }
 import widgets/dialog
 import widgets/toasts
 import ../../share/demand { Offer }
@@ -10,13 +11,29 @@ import ./usual_prices
 
 data Recorded { id: Text, offer: Offer }
 
+// Several answers may be on their way, and staff may have moved on, so this says which one it was.
+fn failure_text(sample: Sample, offer: Offer, error: CallError) -> Text {
+  answer = "{offer_text(offer, sample.currency)} for {sample.product.name}"
+  if error.kind is :uncertain | :failed {
+    "May not be counted: {answer}. Look under Answers before you report it again."
+  } else {
+    "Not counted: {answer}. {error.message}"
+  }
+}
+
 pub view AnswerPad(sample: Sample) {
   // This is a var so that a colleague's answer can't move a button from under someone's finger.
   var quick_prices = usual_prices.quick_prices(sample.demand)
   var latest: Recorded? = none
 
-  fn report(offer: Offer) {
-    id = await Server.answers.report(sample.id, offer)
+  // A button that awaited this would drop the next visitor's answer while it waited.
+  action report(offer: Offer) {
+    overlap if running
+
+    id = await Server.answers.report(sample.id, offer, Random.below(1 << 50)) catch error {
+      toasts.show(failure_text(sample, offer, error), kind: :error, duration: 0s)
+      return
+    }
     @latest = Recorded { id, offer }
   }
 
@@ -43,7 +60,7 @@ pub view AnswerPad(sample: Sample) {
       if not is_meant { return false }
     }
 
-    await report(:up_to(price))
+    report(:up_to(price))
     true
   }
 
@@ -54,7 +71,7 @@ pub view AnswerPad(sample: Sample) {
     </hgroup>
     <div class="quick-prices" role="group" aria-label="Common answers">
       for price in @quick_prices key price.units {
-        <button on.click={await report(:up_to(price))}>
+        <button on.click={report(:up_to(price))}>
           {amounts.short(price, sample.currency)}
         </button>
       }
@@ -63,7 +80,7 @@ pub view AnswerPad(sample: Sample) {
       <MoneyField label="Another amount" name="price" currency={sample.currency} required/>
       <button class="primary">"Record"</button>
     </form>
-    <button class="no-interest" on.click={await report(:no_interest)}>"No interest"</button>
+    <button class="no-interest" on.click={report(:no_interest)}>"No interest"</button>
     <small class="muted">
       "If they wouldn't pay anything, press No interest. Leaving them out makes demand look higher than it is."
     </small>
