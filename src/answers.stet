@@ -26,15 +26,13 @@ export query list(user: User, db: State, sample_id: Text) -> List<Answer> {
   })
 }
 
-// Returns the answer's id, so that it can be undone. The page takes a call with the same arguments
-// for another try of one that's in doubt, so it gives each tap a number of its own.
+// Returns the answer's id, so that it can be undone.
 export mutation report(
   user: User,
   edit db: State,
   edit tx: Tx,
   sample_id: Text,
   offer: Offer,
-  _tap: Int = 0,
 ) -> Text {
   claim succeeds == (old db.samples.row(sample_id)?.is_on_counter == true)
 

@@ -4,7 +4,7 @@ import test_server
 import test_tabs { BrowserTab, css, role }
 import server/scenarios { TestClient, becomes_true, wait }
 import ../share/demand { Offer }
-import ./account { joined, signed_in }
+import ./account { joined, sign_in_by_form, signed_in }
 import ./answers { report_all }
 import ./main { play }
 import ./samples { add_sample }
@@ -122,6 +122,46 @@ test "two visitors who give the same answer are both counted, whatever the netwo
   })
 }
 
+test "staff see which answers are still being saved" {
+  play(() => {
+    (_, _, tab) = at_the_till()
+    tab.set_network(:late_request(2s))
+    for offer in [Offer.no_interest, :no_interest, :up_to(13)] { enter(tab, offer) }
+    expect tab.is_visible("Saving: No interest, No interest, $13.00") and not shows(tab, "Recorded")
+    wait(3s)
+    expect tab.is_visible("Recorded: $13.00") and not shows(tab, "Saving")
+  })
+}
+
+type DoubleTap = mouse | finger | key
+
+test "a double tap is counted once, and staff are told so" {
+  play(() => {
+    (buyer, mug, tab) = at_the_till()
+    button = each("No interest", "$10")
+    match each(DoubleTap.all) {
+      :mouse => tab.double_click(button)
+      :finger => for _ in 0..2 { tab.tap(button) }
+      :key => for _ in 0..2 { tab.press_in(button, "enter") }
+    }
+
+    expect shows(tab, "A double tap counts once.") and offers(buyer, mug).size == 1
+    wait(1s)
+    tab.press_in(button, "enter")
+    expect offers(buyer, mug).size == 2
+  })
+}
+
+test "quick taps on different answers all count, and a typed one counts once" {
+  play(() => {
+    (buyer, mug, tab) = at_the_till()
+    for button in ["$10", "No interest", "$10"] { tab.tap(button) }
+    tab.type("Another amount", "13")
+    tab.double_click("Record")
+    expect offers(buyer, mug) == [:up_to(13), :up_to(10), :no_interest, :up_to(10)]
+  })
+}
+
 test "answers that are on their way are saved in order, even if staff move on" {
   play(() => {
     (buyer, mug, tab) = at_the_till()
@@ -133,7 +173,20 @@ test "answers that are on their way are saved in order, even if staff move on" {
   })
 }
 
-test "after a tap that's in doubt, the same tap isn't passed off as recorded" {
+test "the same answer is counted again on a pad that was redrawn while the first was on its way" {
+  play(() => {
+    (buyer, mug, tab) = at_the_till()
+    tab.set_network(:late_request(2s))
+    tab.click("No interest")
+    tab.click(role(:tab, "Answers"))
+    tab.click(role(:tab, "Demand"))
+    tab.click("No interest")
+    wait(45s)
+    expect offers(buyer, mug) == [:no_interest, :no_interest]
+  })
+}
+
+test "after a tap that's in doubt, the same tap is counted as another visitor" {
   play(() => {
     (buyer, mug, tab) = at_the_till()
     (offer, text) = each((Offer.no_interest, "No interest"), (Offer.up_to(13), "$13.00"))
@@ -143,13 +196,6 @@ test "after a tap that's in doubt, the same tap isn't passed off as recorded" {
     tab.set_network(:ok)
     wait(10m)
     expect shows(tab, "May not be counted: {text} for Mug. Look under Answers")
-
-    // The page can't tell another visitor from a second try, so it holds this one back, and says
-    // so.
-    enter(tab, offer)
-    wait(1m)
-    expect shows(tab, "Not counted: {text} for Mug. Your earlier try was saved")
-    expect offers(buyer, mug) == [offer]
 
     enter(tab, offer)
     expect tab.is_visible("Recorded: {text}") and offers(buyer, mug) == [offer, offer]
@@ -185,6 +231,20 @@ test "staff are told of each answer that couldn't be sent, until they dismiss it
     expect shows(tab, "Not counted: $10.00 for Mug. The server can't be reached")
     expect shows(tab, "Not counted: $13.00 for Mug. The server can't be reached")
     expect offers(buyer, mug) == [:no_interest]
+  })
+}
+
+test "staff whose session had ended are told which answer was lost, once they sign in again" {
+  play(() => {
+    (buyer, ann) = (signed_in("buyer"), joined("ann"))
+    mug = add_sample(buyer, "Mug")
+    tab = ann.open_tab("/samples/{mug}")
+    tab.set_network(:late_request(2s))
+    tab.click("$10")
+    _ = ann.post("/_calls/sign_out", "")
+    wait(20s)
+    sign_in_by_form(tab, "ann", "a-password")
+    expect shows(tab, "Not counted: $10.00 for Mug.") and offers(buyer, mug).is_empty()
   })
 }
 

@@ -7,6 +7,9 @@ button { height: 3rem; font-size: 1.05rem }
 .quick-prices button:hover { border-color: var(--ring) }
 .no-interest { width: 100% }
 
+/* This keeps its line while it's empty, so the pad doesn't jump at each tap. */
+.saving { min-height: 1lh; margin-block: -0.5rem; font-weight: 600 }
+
 form { display: grid; grid-template-columns: minmax(0, 1fr) auto; gap: 0.5rem; align-items: start }
 form :global(.input) { height: 3rem; font-size: 1.05rem }
 form button { margin-top: 1.65rem }

@@ -21,16 +21,48 @@ fn failure_text(sample: Sample, offer: Offer, error: CallError) -> Text {
   }
 }
 
+data Tap { offer: Offer, time_stamp: F64 }
+
+const double_tap_ms = 500.0
+
+// A mouse counts its own clicks, but a finger or a key may not.
+fn is_double(previous: Tap?, offer: Offer, event: PointerEvent) -> Bool {
+  is_mouse = event.click_count > 0 and not event.touch and not event.pen
+  if is_mouse { return event.click_count > 1 }
+  previous is some(it) and it.offer == offer and event.time_stamp - it.time_stamp < double_tap_ms
+}
+
 pub view AnswerPad(sample: Sample) {
   // This is a var so that a colleague's answer can't move a button from under someone's finger.
   var quick_prices = usual_prices.quick_prices(sample.demand)
+  var last_tap: Tap? = none
+  var visitors = 0
   var latest: Recorded? = none
+  live unsaved = Server.answers.report.pending
+    .filter(call => call.args.sample_id == sample.id)
+    .map(call => offer_text(call.args.offer, sample.currency))
 
-  // A button that awaited this would drop the next visitor's answer while it waited.
-  action report(offer: Offer) {
-    overlap if running
+  fn tap(offer: Offer, event: PointerEvent) {
+    if is_double(@last_tap, offer, event) {
+      toasts.show("A double tap counts once. For another visitor, tap again.", kind: :warning)
+    } else {
+      @last_tap = Tap { offer, time_stamp: event.time_stamp }
+      report(offer)
+    }
+  }
 
-    id = await Server.answers.report(sample.id, offer, Random.below(1 << 50)) catch error {
+  fn report(offer: Offer) {
+    @visitors += 1
+    send(offer, @visitors)
+  }
+
+  // Only with `queue` does the page pass on every press as a new one, and never drop it or take it
+  // for another try. Each visitor has a queue of their own, since an answer that waited in one
+  // would be lost without warning at a reload. The page still saves them in order.
+  action send(offer: Offer, visitor: Int) {
+    queue if running for visitor
+
+    id = await Server.answers.report(sample.id, offer) catch error {
       toasts.show(failure_text(sample, offer, error), kind: :error, duration: 0s)
       return
     }
@@ -71,7 +103,7 @@ pub view AnswerPad(sample: Sample) {
     </hgroup>
     <div class="quick-prices" role="group" aria-label="Common answers">
       for price in @quick_prices key price.units {
-        <button on.click={report(:up_to(price))}>
+        <button on.click={tap(:up_to(price), event)}>
           {amounts.short(price, sample.currency)}
         </button>
       }
@@ -80,7 +112,10 @@ pub view AnswerPad(sample: Sample) {
       <MoneyField label="Another amount" name="price" currency={sample.currency} required/>
       <button class="primary">"Record"</button>
     </form>
-    <button class="no-interest" on.click={report(:no_interest)}>"No interest"</button>
+    <button class="no-interest" on.click={tap(:no_interest, event)}>"No interest"</button>
+    <p class="saving" role="status">
+      if not @unsaved.is_empty() { "Saving: {@unsaved.join(", ")}" }
+    </p>
     <small class="muted">
       "If they wouldn't pay anything, press No interest. Leaving them out makes demand look higher than it is."
     </small>
