@@ -22,6 +22,7 @@ spec fn are_apart(found: [PriceRange]) -> Bool {
 }
 
 pub fn ranges(demand: Demand, costs: Costs) -> List<PriceRange> {
+  claim never panics
   claim every price: Price {
     result.any(range => range.has(price)) == breaks_even(demand, costs, price)
   }

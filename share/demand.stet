@@ -24,6 +24,8 @@ fn is_staircase(steps: [Step], asked: Size) -> Bool {
 }
 
 pub fn from_offers(offers: [Offer]) -> Demand {
+  claim never panics
+
   // Uninterested visitors stay in the total.
   claim result.asked == offers.size
 

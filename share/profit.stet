@@ -14,6 +14,7 @@ pub spec fn exact_profit(demand: Demand, costs: Costs, price: Price) -> Int {
 pub data Estimate { price: Price, buyers: Size, sales: Int, profit: Money }
 
 pub fn estimate(demand: Demand, costs: Costs, price: Price) -> Estimate {
+  claim never panics
   claim result.price == price and result.buyers == demand.buyers_at(price)
 
   // Sales are the buyers' share of the audience, to the nearest item. A half is rounded up.
@@ -51,6 +52,12 @@ pub fn estimate(demand: Demand, costs: Costs, price: Price) -> Estimate {
   asked = i128(demand.asked)
   scaled_sales = i128(costs.audience) * buyers
   earned = (scaled_sales * (price.units - costs.unit.units)).floor_div(asked)
+
+  // No more can be won or lost than the largest audience times the highest price.
+  spec most = 100_000_000 * 10_000_000
+  prove scaled_sales <= 100_000_000 * asked
+  prove -most * asked <= scaled_sales * (price.units - costs.unit.units) <= most * asked
+  prove -most <= earned <= most
   Estimate {
     price,
     buyers,
@@ -60,6 +67,7 @@ pub fn estimate(demand: Demand, costs: Costs, price: Price) -> Estimate {
 }
 
 pub fn best_price(demand: Demand, costs: Costs) -> Price? {
+  claim never panics
   claim (result is none) == (demand.buyers_at(0.01) == 0)
 
   // The buyer is never told to charge a price that nobody would pay.

@@ -66,6 +66,7 @@ pub view AnswerPad(sample: Sample) {
       toasts.show(failure_text(sample, offer, error), kind: :error, duration: 0s)
       return
     }
+
     @latest = Recorded { id, offer }
   }
 
