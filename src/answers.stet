@@ -4,6 +4,7 @@ import server/backend { Tx, User }
 import ../share/demand { Offer }
 import ./access
 import ./account
+import ./roles
 import ./state { State }
 
 pub data Answer {
@@ -58,8 +59,15 @@ export mutation report(
   id
 }
 
+spec fn may_remove(db: State, user: User, sample_id: Str, id: Str) -> Bool {
+  sample = db.samples.row(sample_id) else return false
+  answer = db.answers.row((sample_id, id)) else return false
+  roles.is_buyer(user.role) or (answer.reporter_id == user.id and sample.is_on_counter)
+}
+
 // An answer never changes, so its id is enough to say which one the person saw.
 export mutation remove(user: User, edit db: State, sample_id: Text, id: Text) {
+  claim succeeds == may_remove(old db, user, sample_id, id)
   claim if succeeds { db.answers.row((sample_id, id)) is none }
   claim db.answers.differs_only_at(old db.answers, (sample_id, id))
 

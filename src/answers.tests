@@ -1,3 +1,4 @@
+import calls { Seen }
 import tasks
 import server/scenarios { TestClient, anonymous, kill, start }
 import ../share/money { Price }
@@ -70,6 +71,27 @@ test "answers from several tills at once are all counted" {
     simulate(only: [], () => {
       _ = tasks.map_index(6, i => tills[i % 3].post_call(Server.answers.report(mug, :up_to(9))))
       expect asked_about(tills[0], mug) == 6
+    })
+  })
+}
+
+test "an answer that races the deletion of its sample is either refused, or stops the deletion" {
+  play(() => {
+    (buyer, ann) = (signed_in("buyer"), joined("ann"))
+    mug = add_sample(buyer, "Mug")
+    deleting = Server.samples.delete(Seen.of(buyer.send(Server.samples.one(mug))))
+    simulate(only: [], () => {
+      statuses = tasks.map_index(2, i => {
+        if i == 0 {
+          buyer.post_call(deleting).status()
+        } else {
+          ann.post_call(Server.answers.report(mug, :up_to(9))).status()
+        }
+      })
+
+      asked = ann.send(Server.samples.list()).map(sample => sample.demand.asked)
+      expect (statuses == [200, 404] and asked.is_empty())
+        or (statuses == [400, 200] and asked == [1])
     })
   })
 }

@@ -116,6 +116,9 @@ export mutation update(user: User, edit db: State, id: Text, change: Edit<Detail
 }
 
 export mutation set_on_counter(user: User, edit db: State, id: Text, is_on_counter: Bool) {
+  claim if succeeds { db.samples.row(id)?.is_on_counter == is_on_counter }
+  claim leaves_others(old db, db, id) and identical(db.answers, old db.answers)
+
   _ = access.as_buyer(user)
   db.samples.put(id, state.Sample { ..access.sample(db, user, id), is_on_counter })
 }
