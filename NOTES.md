@@ -8,6 +8,7 @@ The brief is silent on these. Each has the answer that the app gives today.
 - **How large is a production run?** Just what would sell. There's no minimum order, unsold stock or tax.
 - **What's the best price if every price loses money?** The one that loses least, of those at which somebody would buy. It's shown as the smallest loss, and isn't recommended.
 - **Is an answer of 0 a price?** No. It's refused, and staff are pointed to "No interest".
+- **If a tap may or may not have been saved, is the same tap afterward a second try or another visitor?** Another visitor. Staff are told to look under Answers before they report the first again, since it would otherwise count twice.
 
 ## Rules that always hold
 Who may see and do what:
@@ -17,7 +18,8 @@ Who may see and do what:
 - Only the buyer adds, changes or deletes a sample or its costs, or manages people. The buyer can do all that staff can.
 
 Answers:
-- An answer is the most that one visitor would pay, or no interest at all. It's counted once, even if it has to be sent again.
+- An answer is the most that one visitor would pay, or no interest at all. It's counted once, even if the page has to send it again.
+- Two visitors who give the same answer are both counted. Staff are told of any answer that wasn't counted, or may not have been.
 - An answer is saved under the name of whoever reported it, and only while its sample is on the counter.
 - Nobody rewrites an answer. Staff can remove their own while the sample is on the counter, and the buyer can remove any.
 - Every sample has costs, and no costs or answers outlive their sample.
@@ -27,12 +29,14 @@ Figures:
 - Uninterested visitors buy at no price, and stay in the total.
 - Estimated profit is audience × (visitors who would buy ÷ visitors asked) × (price − unit cost) − setup cost.
 - No price at which somebody would buy earns more than the best price. Equal profits favor the lower price.
-- A price is in a break-even range exactly when somebody would buy at it and its profit is zero or more. There can be several ranges, with losses between them.
+- A price is in a break-even range exactly when somebody would buy at it and its profit is zero or more. There can be several ranges. They run from low to high, and only a loss splits two.
 
 ## Other rules
-- Prices are compared by their exact profit. A profit is then shown rounded down to the cent, so a loss never looks like breaking even. Sales are shown to the nearest whole item.
+- Prices are compared by their exact profit. A profit is then shown rounded down to the cent, so a loss never looks like breaking even. Sales are shown to the nearest whole item, with a half rounded up.
 - A price is from 0.01 to 100,000, a unit cost from 0 to 100,000, a setup cost from 0 to 10,000,000, and an audience from 1 to 100,000,000.
 - The shop has one currency, which starts as US dollars. The buyer can change it only while no answer is saved, and costs aren't converted.
 - The one-tap prices are a sample's eight commonest answers, made up with round prices. They stay put while someone has them on screen.
+- The pad takes the next answer while earlier ones are being saved, and lists those. A notice of one that failed names it, and stays until it's dismissed or the page is reloaded.
+- A double click, or the same button pressed again by finger or key within half a second, counts once, and staff are told so.
 - Once three visitors have named a price, a typed amount of over three times the highest is questioned before it's saved.
 - The buyer is cautioned while fewer than 5 visitors would buy at the best price, or fewer than 30 have been asked.
