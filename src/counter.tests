@@ -260,6 +260,23 @@ test "staff are told if a reload lost an answer that was waiting its turn" {
   })
 }
 
+test "staff are told by name of each answer that a reload may have lost" {
+  play(() => {
+    (buyer, mug, tab) = at_the_till()
+    tab.set_network(:late_request(2s))
+    for offer in [Offer.up_to(10), :up_to(13), :no_interest] { enter(tab, offer) }
+    tab.reload()
+    wait(20s)
+    expect offers(buyer, mug) == [:up_to(10)]
+    expect shows(tab, "May not be counted: $13.00 for Mug. Look under Answers")
+    expect shows(tab, "May not be counted: No interest for Mug. Look under Answers")
+
+    // They're told once, or they might report those visitors a second time.
+    tab.reload()
+    expect not shows(tab, "counted")
+  })
+}
+
 test "staff are told if the buyer deleted the sample just before their answer came" {
   play(() => {
     (buyer, mug, tab) = at_the_till()
