@@ -19,7 +19,7 @@ fn at_the_till() -> (TestClient, Text, BrowserTab) {
   (buyer, mug, tab)
 }
 
-fn offers(buyer: TestClient, sample_id: Str) -> List<Offer> {
+pub fn offers(buyer: TestClient, sample_id: Str) -> List<Offer> {
   buyer.send(Server.answers.list(sample_id)).map(answer => answer.offer)
 }
 
@@ -95,7 +95,7 @@ test "a tap is counted once, whatever the network does" {
 }
 
 // Reports an answer by its button if it has one, and otherwise types it.
-fn enter(tab: BrowserTab, offer: Offer) {
+pub fn enter(tab: BrowserTab, offer: Offer) {
   match offer {
     :no_interest => tab.click("No interest")
     :up_to(price) if price == 10 => tab.click("$10")
