@@ -43,7 +43,7 @@ test "a reload while Undo is offered doesn't tempt staff to report the answer ag
     (buyer, mug, tab) = at_the_till()
     tab.click("$10")
     tab.reload()
-    expect not tab.has_text(css("body"), "may not have been saved")
+    expect not shows(tab, "may not have been saved") and not shows(tab, "counted")
     expect offers(buyer, mug) == [:up_to(10)]
   })
 }
@@ -274,6 +274,35 @@ test "staff are told by name of each answer that a reload may have lost" {
     // They're told once, or they might report those visitors a second time.
     tab.reload()
     expect not shows(tab, "counted")
+  })
+}
+
+test "an answer that fails while staff are signing out is named when they next sign in" {
+  play(() => {
+    (_, _, tab) = at_the_till()
+    tab.set_network(:offline)
+    tab.click("$10")
+    tab.click("Sign out")
+    wait(1m)
+    tab.set_network(:ok)
+    tab.visit("/")
+    expect not shows(tab, "Mug")
+    sign_in_by_form(tab, "ann", "a-password")
+    expect shows(tab, "counted: $10.00 for Mug.")
+  })
+}
+
+test "a notice that came just before the tab was closed is shown again" {
+  play(() => {
+    (buyer, ann) = (signed_in("buyer"), joined("ann"))
+    mug = add_sample(buyer, "Mug")
+    tab = ann.open_tab("/samples/{mug}")
+    tab.set_network(:offline)
+    tab.click("$10")
+    expect becomes_true(1m, () => shows(tab, "Not counted"))
+    tab.set_network(:ok)
+    tab.close()
+    expect shows(ann.open_tab("/"), "Not counted: $10.00 for Mug.")
   })
 }
 

@@ -7,19 +7,17 @@ import ../../share/money { Price }
 import ../../src/answers
 import ../../src/samples { Sample }
 import ./amounts { MoneyField, offer_text }
+import ./lasting_notices
 import ./usual_prices
 
 data Recorded { id: Text, offer: Offer }
 
-// Several answers may be on their way, and staff may have moved on, so this says which one it was.
-fn failure_text(sample: Sample, offer: Offer, error: CallError) -> Text {
-  answer = "{offer_text(offer, sample.currency)} for {sample.product.name}"
-  if error.kind is :uncertain | :failed {
-    "May not be counted: {answer}. Look under Answers before you report it again."
-  } else {
-    "Not counted: {answer}. {error.message}"
-  }
+// Several answers may be on their way, and staff may have moved on, so a notice names its own.
+fn answer_text(sample: Sample, offer: Offer) -> Text {
+  "{offer_text(offer, sample.currency)} for {sample.product.name}"
 }
+
+fn is_in_doubt(error: CallError) -> Bool { error.kind is :uncertain | :failed }
 
 data Tap { offer: Offer, time_stamp: F64 }
 
@@ -62,11 +60,16 @@ pub view AnswerPad(sample: Sample) {
   action send(offer: Offer, visitor: Int) {
     queue if running for visitor
 
+    answer = answer_text(sample, offer)
+    doubt = "May not be counted: {answer}. Look under Answers before you report it again."
+    warning = lasting_notices.leave_for_next_page(doubt)
     id = await Server.answers.report(sample.id, offer) catch error {
-      toasts.show(failure_text(sample, offer, error), kind: :error, duration: 0s)
+      notice = if is_in_doubt(error) { doubt } else { "Not counted: {answer}. {error.message}" }
+      lasting_notices.show(warning, notice)
       return
     }
 
+    warning.withdraw()
     @latest = Recorded { id, offer }
   }
 

@@ -5,6 +5,7 @@ import router
 import widgets/dialog
 import widgets/toasts
 import ../../src/account
+import ./lasting_notices
 import ./sign_in { SignInAgain }
 
 // Goes around every screen, including the sign-in form.
@@ -42,6 +43,7 @@ pub view Shell(children: view()) in Layout {
 
   // Answers from the other tills appear as they're reported.
   task live { await Server.follow_changes() }
+  task warn_of_unsaved { lasting_notices.show_those_left() }
 
   <div class="shell">
     <header>
