@@ -38,6 +38,33 @@ test "staff tap a price, type one, report no interest, and undo the last" {
   })
 }
 
+test "Undo doesn't take the visitor before, while the last answer is still being saved" {
+  play(() => {
+    (buyer, mug, tab) = at_the_till()
+    tab.click("$10")
+    tab.set_network(:late_request(2s))
+    tab.click("$20")
+    expect becomes_true(5s, () => tab.is_visible("Undo"))
+    tab.click("Undo")
+    wait(5s)
+    expect offers(buyer, mug) == [:up_to(10)]
+  })
+}
+
+test "staff are told which answer is still counted if Undo fails" {
+  play(() => {
+    (buyer, mug, tab) = at_the_till()
+    tab.click("$10")
+    tab.set_network(:offline)
+    tab.click("Undo")
+    wait(1m)
+    tab.set_network(:ok)
+    wait(10m)
+    expect offers(buyer, mug) == [:up_to(10)]
+    expect shows(tab, "Still counted: $10.00 for Mug.")
+  })
+}
+
 test "a reload while Undo is offered doesn't tempt staff to report the answer again" {
   play(() => {
     (buyer, mug, tab) = at_the_till()
