@@ -14,10 +14,11 @@ with scenarios, test_tabs
 type Trouble = fine | slow | one_lost_reply | no_replies | offline
 type Leaving = stay | switch_tabs | reload | close_the_tab | sign_out
 
-// The network changes, some visitors answer, and staff may leave the pad before those are saved.
-data Rush { trouble: Trouble, visitors: Visitors, is_patient: Bool, leaving: Leaving }
+// The network changes, and some visitors answer. Staff may press Undo, meaning to take back the
+// last answer that they entered, and may leave the pad before all of that is saved.
+data Rush { trouble: Trouble, visitors: Visitors, undoes: Bool, is_patient: Bool, leaving: Leaving }
 
-type Visitors = Int where 1 <= it <= 3
+type Visitors = Int where 0 <= it <= 3
 type Shift = List<Rush> where 1 <= it.size <= 3
 
 fn cause(tab: BrowserTab, trouble: Trouble) {
@@ -35,7 +36,19 @@ fn offer_of(visitor: Int) -> Offer { :up_to(Money.units(3_100 + visitor)) }
 
 fn text_of(visitor: Int) -> Text { "$31.{visitor.zero_pad(2)} for Mug" }
 
-test "each visitor is counted once, or else staff are told which one wasn't" (shift: Shift) {
+// How many times staff would take a visitor to be counted, from all that they've seen.
+fn times_as_told(seen: Str, visitor: Int, is_undone: Bool) -> List<Int> {
+  answer = text_of(visitor)
+  if seen.contains("Not counted: {answer}") { return [0] }
+  if seen.contains("Still counted: {answer}") { return [1] }
+  if seen.contains("May not be counted: {answer}") { return [0, 1] }
+  if seen.contains("May still be counted: {answer}") { return [0, 1] }
+  if is_undone { [0] } else { [1] }
+}
+
+test "each visitor is counted as staff meant, or else staff are told which one isn't" (
+  shift: Shift,
+) {
   set_time_limit(3m)
   play(() => {
     (buyer, _) = (signed_in("buyer"), joined("ann"))
@@ -43,12 +56,20 @@ test "each visitor is counted once, or else staff are told which one wasn't" (sh
     var tab = open_tab("/samples/{mug}")
     sign_in_by_form(tab, "ann", "a-password")
 
-    var asked = 0, seen = ""
+    // This leaves Undo on offer for the first rush.
+    enter(tab, offer_of(0))
+
+    var asked = 1, undone = Set<Int>(), seen = ""
     for rush in shift {
       cause(tab, rush.trouble)
       for _ in 0..rush.visitors {
         enter(tab, offer_of(asked))
         asked += 1
+      }
+
+      if rush.undoes and tab.is_visible("Undo") {
+        tab.click("Undo")
+        undone.add(asked - 1)
       }
 
       if rush.is_patient { wait(1m) }
@@ -82,13 +103,7 @@ test "each visitor is counted once, or else staff are told which one wasn't" (sh
     saved = offers(buyer, mug)
     for visitor in 0..asked {
       times = saved.count(offer => offer == offer_of(visitor))
-      if seen.contains("Not counted: {text_of(visitor)}") {
-        expect times == 0
-      } else if seen.contains("May not be counted: {text_of(visitor)}") {
-        expect times <= 1
-      } else {
-        expect times == 1
-      }
+      expect times_as_told(seen, visitor, is_undone: undone.has(visitor)).has(times)
     }
   })
 }
