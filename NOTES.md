@@ -37,7 +37,8 @@ Figures:
 - The shop has one currency, which starts as US dollars. The buyer can change it only while no answer is saved, and costs aren't converted.
 - The one-tap prices are a sample's eight commonest answers, made up with round prices. They stay put while someone has them on screen.
 - The pad takes the next answer while earlier ones are being saved, and lists those. A notice of one that failed names it, and stays until it's dismissed or the page is reloaded.
-- If the page is reloaded, closed or signed out of while an answer is on its way, or within 10 seconds of its notice, that account's next page on the device names it. The answer's amount and the sample's name stay on the device until then.
+- Undo takes back the last answer that was entered, and is offered only once that one is saved. If it fails, a notice says which answer is still counted.
+- If the page is reloaded, closed or signed out of while an answer or an Undo is on its way, or within 10 seconds of its notice, that account's next page on the device names it. The answer's amount and the sample's name stay on the device until then.
 - A double click, or the same button pressed again by finger or key within half a second, counts once, and staff are told so.
 - Once three visitors have named a price, a typed amount of over three times the highest is questioned before it's saved.
 - The buyer is cautioned while fewer than 5 visitors would buy at the best price, or fewer than 30 have been asked.

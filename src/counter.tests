@@ -65,6 +65,17 @@ test "staff are told which answer is still counted if Undo fails" {
   })
 }
 
+test "Undo doesn't say that an answer is still counted once the buyer has removed it" {
+  play(() => {
+    (buyer, mug, tab) = at_the_till()
+    tab.click("$10")
+    buyer.send(Server.answers.remove(mug, buyer.send(Server.answers.list(mug))[0].id))
+    wait(2s)
+    tab.click("Undo")
+    expect not shows(tab, "counted")
+  })
+}
+
 test "a reload while Undo is offered doesn't tempt staff to report the answer again" {
   play(() => {
     (buyer, mug, tab) = at_the_till()

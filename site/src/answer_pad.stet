@@ -19,6 +19,12 @@ fn answer_text(sample: Sample, offer: Offer) -> Text {
 
 fn is_in_doubt(error: CallError) -> Bool { error.kind is :uncertain | :failed }
 
+// The Undo button has gone by now, so it's no use saying to try again.
+fn still_counted_text(answer: Str, error: CallError) -> Text {
+  advice = if error.kind is :forbidden { error.message } else { "Remove it under Answers." }
+  "Still counted: {answer}. {advice}"
+}
+
 data Tap { offer: Offer, time_stamp: F64 }
 
 const double_tap_ms = 500.0
@@ -35,6 +41,8 @@ pub view AnswerPad(sample: Sample) {
   var quick_prices = usual_prices.quick_prices(sample.demand)
   var last_tap: Tap? = none
   var visitors = 0
+
+  // Undo takes back the last answer that was entered, so this is none until that one is saved.
   var latest: Recorded? = none
   live unsaved = Server.answers.report.pending
     .filter(call => call.args.sample_id == sample.id)
@@ -51,6 +59,7 @@ pub view AnswerPad(sample: Sample) {
 
   fn report(offer: Offer) {
     @visitors += 1
+    @latest = none
     send(offer, @visitors)
   }
 
@@ -70,7 +79,7 @@ pub view AnswerPad(sample: Sample) {
     }
 
     warning.withdraw()
-    @latest = Recorded { id, offer }
+    if visitor == @visitors { @latest = Recorded { id, offer } }
   }
 
   // If an action waited for Undo, leaving the page would warn that the answer may not be saved.
@@ -79,9 +88,24 @@ pub view AnswerPad(sample: Sample) {
 
     answer = @latest else return
     notice = "Recorded: {offer_text(answer.offer, sample.currency)}"
-    if await toasts.show_with_button(notice, "Undo", kind: :success) {
-      Server.answers.remove(sample.id, answer.id)
+    if await toasts.show_with_button(notice, "Undo", kind: :success) { undo(answer.id, answer.offer) }
+  }
+
+  action undo(id: Text, offer: Offer) {
+    queue if running for id
+
+    answer = answer_text(sample, offer)
+    doubt = "May still be counted: {answer}. Look under Answers, and remove it if it's there."
+    warning = lasting_notices.leave_for_next_page(doubt)
+    await Server.answers.remove(sample.id, id) catch error {
+      // If it isn't found, the buyer has already removed it or its sample.
+      if error.kind is not :not_found {
+        notice = if is_in_doubt(error) { doubt } else { still_counted_text(answer, error) }
+        return lasting_notices.show(warning, notice)
+      }
     }
+
+    warning.withdraw()
   }
 
   // Returns false if the person would rather correct the price.
