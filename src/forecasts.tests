@@ -142,6 +142,21 @@ test "the comparison puts the most profitable first, and is refused to staff" {
   })
 }
 
+test "a sample isn't written off with no caution because its first visitor had no interest" {
+  play(() => {
+    buyer = signed_in("buyer")
+    vase = add_sample(buyer, "Vase")
+    report_all(buyer, vase, [], uninterested: 1)
+    tab = buyer.open_tab("/compare")
+    expect tab.texts(css("td"))
+      == ["Vase Needs more answers", "On", "1", "–", "–", "–", "At no price"]
+
+    report_all(buyer, vase, [], uninterested: 29)
+    tab.reload()
+    expect tab.texts(css("td")) == ["Vase", "On", "30", "–", "–", "–", "At no price"]
+  })
+}
+
 test "the buyer downloads the comparison as a spreadsheet" {
   play(() => {
     buyer = signed_in("buyer")
