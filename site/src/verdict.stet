@@ -17,8 +17,17 @@ fn range_text(range: PriceRange, currency: Currency) -> Text {
 const enough_answers = 30
 const enough_buyers = 5
 
-// Returns a reason not to trust the best price yet, if there is one.
+// Returns a reason not to trust a forecast yet, if there is one.
 pub fn caution(forecast: Forecast) -> Text? {
+  // Whatever a few visitors have said, the buyer isn't left to take it for the audience's verdict.
+  claim if 1 <= forecast.sample.demand.asked < 30 { result is not none }
+  claim if forecast.best is some(best) and best.buyers < 5 { result is not none }
+
+  // The caution ends once there are enough answers.
+  claim if forecast.sample.demand.asked >= 30 and (forecast.best?.buyers else 5) >= 5 {
+    result is none
+  }
+
   (asked, buyers) = (forecast.sample.demand.asked, (try forecast.best).buyers)
   if buyers < enough_buyers {
     "This price rests on just {buyers.with_noun("visitor", "visitors")}, so one more answer could move it a long way."
