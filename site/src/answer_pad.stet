@@ -88,7 +88,9 @@ pub view AnswerPad(sample: Sample) {
 
     answer = @latest else return
     notice = "Recorded: {offer_text(answer.offer, sample.currency)}"
-    if await toasts.show_with_button(notice, "Undo", kind: :success) { undo(answer.id, answer.offer) }
+    if await toasts.show_with_button(notice, "Undo", kind: :success) {
+      undo(answer.id, answer.offer)
+    }
   }
 
   action undo(id: Text, offer: Offer) {
