@@ -41,4 +41,4 @@ Figures:
 - If the page is reloaded, closed or signed out of while an answer or an Undo is on its way, or within 10 seconds of its notice, that account's next page on the device names it. The answer's amount and the sample's name stay on the device until then.
 - A double click, or the same button pressed again by finger or key within half a second, counts once, and staff are told so.
 - Once three visitors have named a price, a typed amount of over three times the highest is questioned before it's saved.
-- The buyer is cautioned while fewer than 5 visitors would buy at the best price, or fewer than 30 have been asked.
+- The buyer is cautioned while fewer than 5 visitors would buy at the best price, or from 1 to 29 have been asked, even if none was interested. The spreadsheet has no cautions.

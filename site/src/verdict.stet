@@ -28,10 +28,10 @@ pub fn caution(forecast: Forecast) -> Text? {
     result is none
   }
 
-  (asked, buyers) = (forecast.sample.demand.asked, (try forecast.best).buyers)
-  if buyers < enough_buyers {
+  asked = forecast.sample.demand.asked
+  if forecast.best?.buyers is some(buyers) and buyers < enough_buyers {
     "This price rests on just {buyers.with_noun("visitor", "visitors")}, so one more answer could move it a long way."
-  } else if asked < enough_answers {
+  } else if 1 <= asked < enough_answers {
     "Only {asked} visitors have been asked. Aim for {enough_answers} or more before you order."
   } else {
     none
