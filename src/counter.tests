@@ -381,3 +381,15 @@ test "the answers are listed newest first, and staff can remove just their own" 
     expect tab.texts(css(".offer")) == ["No interest", "$25.00"]
   })
 }
+
+test "searching the answers finds one by the words that its row shows" {
+  play(() => {
+    (buyer, mug, tab) = at_the_till()
+    report_all(buyer, mug, [8, 12.50], uninterested: 1)
+    tab.click(role(:tab, "Answers"))
+    shown = each("No interest", "$12.50")
+    tab.type("Search", shown)
+    wait(1s)
+    expect tab.texts(css(".offer")) == [shown]
+  })
+}

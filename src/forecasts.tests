@@ -1,6 +1,6 @@
 // Scenes that read back the buyer's figures, and compare them with answers worked out by hand.
 import test_tabs { BrowserTab, css, role }
-import server/scenarios { TestClient, becomes_true }
+import server/scenarios { TestClient, becomes_true, wait }
 import ../share/costs { SetupCost }
 import ./account { joined, signed_in }
 import ./answers { report_all }
@@ -139,6 +139,18 @@ test "the comparison puts the most profitable first, and is refused to staff" {
       "Vase | On | 0 | – | – | – | –",
     ]
     expect joined("ann").open_tab("/compare").is_visible("That's only for the shop's buyer.")
+  })
+}
+
+test "searching the comparison finds a sample by the words that its row shows" {
+  play(() => {
+    buyer = signed_in("buyer")
+    _ = add_mug(buyer, setup: 900)
+    _ = add_sample(buyer, "Vase")
+    tab = buyer.open_tab("/compare")
+    tab.type("Search", each("$10.00", "-$100.00", "Needs more answers"))
+    wait(1s)
+    expect tab.texts(css(".row-link")) == ["Mug"]
   })
 }
 
