@@ -36,7 +36,7 @@ pub view AnswersPanel(sample: Sample) {
   live listed = Server.answers.list(sample.id)
   live rows = @listed.map(all => all.map(answer => AnswerRow(answer, sample)))
   live columns = [
-    data_table.column("price", "Would pay up to", width: 170),
+    data_table.column("price", "Would pay up to", width: 170, also_shows: ["offer"]),
     data_table.column("reporter", "Reported by", filter: true),
     data_table.column("reported_at", "When"),
     data_table.actions_column("Remove"),

@@ -3,24 +3,26 @@ import browser
 import fields
 import icons { Icon }
 import extra/data_table
-import ../../share/money { Currency, Money, Price }
+import ../../share/money { Money, Price }
 import ../../src/forecasts { Forecast }
 import ./amounts
 import ./layout { Shell }
 import ./spreadsheet
 import ./verdict
 
+// The table sorts by `price` and `profit`, and draws and searches their texts.
 data ForecastRow {
   id: Text,
   name: Text,
   place: Text,
   asked: Int,
   price: Price?,
+  price_text: Text,
   sales: Int?,
   profit: Money?,
+  profit_text: Text,
   break_even: Text,
-  is_uncertain: Bool,
-  currency: Currency,
+  caution: Text?,
 }
 
 ForecastRow is fields.Fields
@@ -33,15 +35,16 @@ fn ForecastRow.new(forecast: Forecast) -> ForecastRow {
     place: if sample.is_on_counter { "On" } else { "Off" },
     asked: sample.demand.asked,
     price: best?.price,
+    price_text: amounts.price_or_dash(best?.price, sample.currency),
     sales: best?.sales,
     profit: best?.profit,
+    profit_text: best.map(it => amounts.full(it.profit, sample.currency)) else "–",
     break_even: if sample.demand.asked == 0 {
       "–"
     } else {
       verdict.break_even_ranges(forecast).join(", ")
     },
-    is_uncertain: verdict.caution(forecast) is not none,
-    currency: sample.currency,
+    caution: if verdict.caution(forecast) is not none { "Needs more answers" } else { none },
   }
 }
 
@@ -49,12 +52,12 @@ view CompareScreen() at "/compare" in Shell {
   live all_forecasts = await Server.forecasts.list()
   live rows = @all_forecasts.map(forecast => ForecastRow(forecast))
   live columns = [
-    data_table.column("name", "Sample", cell_class: "wrap"),
+    data_table.column("name", "Sample", cell_class: "wrap", also_shows: ["caution"]),
     data_table.column("place", "Counter", filter: true),
     data_table.column("asked", "Asked"),
-    data_table.column("price", "Price"),
+    data_table.column("price", "Price", also_shows: ["price_text"]),
     data_table.column("sales", "Sales"),
-    data_table.column("profit", "Profit"),
+    data_table.column("profit", "Profit", also_shows: ["profit_text"]),
     data_table.column("break_even", "Breaks even", sortable: false, cell_class: "wrap"),
   ]
   live table = data_table.table(@rows, row => row.id, @columns, default_sort: "-profit")
@@ -78,16 +81,16 @@ view ForecastCell(row: ForecastRow, field: Str) {
   match field {
     "name" => {
       <a class="row-link" href="/samples/{row.id}?tab=profit">{row.name}</a>
-      if row.is_uncertain { " " <span class="badge warning">"Needs more answers"</span> }
+      if row.caution is some(caution) { " " <span class="badge warning">{caution}</span> }
     }
     "place" => "{row.place}"
     "asked" => "{row.asked.with_commas()}"
-    "price" => "{amounts.price_or_dash(row.price, row.currency)}"
+    "price" => "{row.price_text}"
     "sales" => if row.sales is some(sales) { "{sales.with_commas()}" } else { "–" }
     "profit" => if row.profit is some(profit) {
-      <strong class={amounts.tone(profit)}>{amounts.full(profit, row.currency)}</strong>
+      <strong class={amounts.tone(profit)}>{row.profit_text}</strong>
     } else {
-      "–"
+      "{row.profit_text}"
     }
     else => "{row.break_even}"
   }
