@@ -1,6 +1,7 @@
 #!/usr/bin/env python3
 """Reports 5,000 answers to the built server, far more than a shop gathers about one sample. It then
-restarts the server, and compares its forecast with one that's found by trying every price."""
+restarts the server, and compares its forecast with one that's found by trying every price. It
+also sends the longest staircase that fits in a request, to see that it's read quickly."""
 import contextlib
 import http.cookiejar
 import json
@@ -9,6 +10,7 @@ import random
 import subprocess
 import tempfile
 import time
+import urllib.error
 import urllib.request
 import uuid
 from concurrent.futures import ThreadPoolExecutor
@@ -43,7 +45,8 @@ def server(data):
 
 def call(name, **arguments):
     headers = {"Content-Type": "application/json", "Origin": ORIGIN, "Idempotency-Key": uuid.uuid4().hex}
-    request = urllib.request.Request(f"{ORIGIN}/_calls/{name}", json.dumps(arguments).encode(), headers)
+    body = json.dumps(arguments, separators=(",", ":")).encode()
+    request = urllib.request.Request(f"{ORIGIN}/_calls/{name}", body, headers)
     return json.load(browser.open(request, timeout=30), parse_float=Decimal)
 
 
@@ -61,6 +64,31 @@ def profit_at(price, answers):
     return AUDIENCE * Fraction(buyers, len(answers)) * (price - UNIT) - SETUP
 
 
+def seconds_to_refuse(seen, reason):
+    """Returns the least time of several tries, since the machine may be busy."""
+    times = []
+    for _ in range(5):
+        began = time.monotonic()
+        try:
+            call("samples/delete", seen=seen)
+        except urllib.error.HTTPError as refusal:
+            times.append(time.monotonic() - began)
+            assert reason in refusal.read().decode()
+    assert len(times) == 5
+    return min(times)
+
+
+def check_longest_staircase(sample):
+    """Anyone who is signed in can send one, and it's read before they're asked to be the buyer."""
+    size = 55_000
+    steps = [{"price": at + 1, "buyers": size - at} for at in range(size)]
+    in_order = seconds_to_refuse(sample | {"demand": {"asked": size, "steps": steps}}, "changed_elsewhere")
+
+    # This one is as long to parse, but is refused at its first step.
+    out_of_order = seconds_to_refuse(sample | {"demand": {"asked": 0, "steps": steps}}, "seen.demand")
+    assert in_order < 4 * out_of_order, f"{in_order:.2f} s, against {out_of_order:.2f} s"
+
+
 def main():
     rng = random.Random(1)
     answers = [None if rng.random() < 0.3 else rng.randint(1, 3_000) for _ in range(5_000)]
@@ -72,6 +100,7 @@ def main():
             list(tills.map(lambda answer: report(mug, answer), answers))
         with server(data):
             forecast = call("forecasts/one", id=mug)
+            check_longest_staircase(forecast["sample"])
 
     profits = {price: profit_at(price, answers) for price in range(1, max(filter(None, answers)) + 1)}
     best = max(profits, key=lambda price: (profits[price], -price))
