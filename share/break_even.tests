@@ -43,3 +43,15 @@ test "ranges are in order, with a gap between each two" (prices: List<Price>, co
   found = ranges(demand_of(prices), costs)
   for at in 1..found.size { expect found[at - 1].high.units + 1 < found[at].low.units }
 }
+
+// Work that grew with the square of the steps would take minutes here.
+test "a staircase of 300,000 steps is built, checked and forecast in good time" {
+  size = 300_000
+  built = demand_of(List.filled_by(size, at => Price(Money.units(size - at))))
+
+  // This tests the type's `where`, as reading one from a request does.
+  checked = Demand { asked: built.asked, steps: built.steps }
+  costs = Costs { setup: 720, unit: 0, audience: 1 }
+  expect profit.best_price(checked, costs) == 1_500
+  expect ranges(checked, costs) == [PriceRange { low: 1_199.99, high: 1_800.02 }]
+}
