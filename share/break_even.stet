@@ -1,7 +1,7 @@
 // Finds the prices at which a production run covers its costs. Profit climbs along each step of the
 // staircase and drops at its edge, so there can be several ranges, with losses between them.
 import ./costs { Costs }
-import ./demand { Demand, Step }
+import ./demand { Demand, Step, steps_are_in_order }
 import ./money { Money, Price }
 import ./profit { exact_profit }
 
@@ -64,6 +64,7 @@ fn range_on_step(demand: Demand, costs: Costs, at: Size) -> PriceRange? {
       == (is_on_step and breaks_even(demand, costs, price))
   }
 
+  proof steps_are_in_order(demand)
   step = demand.steps[at]
   step_start = if at == 0 { 1 } else { demand.steps[at - 1].price.units + 1 }
   lowest = max(i128(step_start), margin_needed(costs, step.buyers, demand.asked) + costs.unit.units)

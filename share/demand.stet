@@ -14,12 +14,11 @@ pub data Step { price: Price, buyers: Size }
 // `asked` counts every visitor, interested or not.
 pub data Demand { asked: Size, steps: List<Step> } where is_staircase(steps, asked)
 
-// Each step has some of the visitors, and a higher price has fewer of them.
+// Each step has some of the visitors, and a higher price has fewer of them. This runs on any
+// staircase that a caller sends, so it compares only neighbors.
 fn is_staircase(steps: [Step], asked: Size) -> Bool {
-  steps.all(step => 1 <= step.buyers <= asked) and every later in 0..steps.size {
-    every earlier in 0..later {
-      steps[earlier].price < steps[later].price and steps[earlier].buyers > steps[later].buyers
-    }
+  steps.all(step => 1 <= step.buyers <= asked) and every at in 1..steps.size {
+    steps[at - 1].price < steps[at].price and steps[at - 1].buyers > steps[at].buyers
   }
 }
 
@@ -106,6 +105,13 @@ pub fn Demand.half_would_pay(self) -> Price? {
 }
 
 // ## For the proof
+
+// Since each step is in order with its neighbor, any two are in order.
+pub proof fn steps_are_in_order(demand: Demand) {
+  claim every later, high in demand.steps {
+    every low in demand.steps[..later] { low.price < high.price and low.buyers > high.buyers }
+  }
+}
 
 spec fn is_ascending(prices: [Price]) -> Bool {
   every later in 0..prices.size {

@@ -1,6 +1,6 @@
 // Estimates what a production run would earn, if its audience answers as those who were asked did.
 import ./costs { Costs }
-import ./demand { Demand }
+import ./demand { Demand, steps_are_in_order }
 import ./money { Money, Price }
 
 // The profit in cents, times the number of visitors who were asked. That's a whole number, so the
@@ -80,6 +80,8 @@ pub fn best_price(demand: Demand, costs: Costs) -> Price? {
       if other < best { lead > 0 } else { lead >= 0 or demand.buyers_at(other) == 0 }
     }
   }
+
+  proof steps_are_in_order(demand)
 
   // Profit climbs along each step, so only a step's own price can be the best. The audience and the
   // setup cost are the same at every price, and `max_by` keeps the first of equals.
