@@ -17,6 +17,16 @@ pub data Answer {
 
 // Gives the newest first.
 export query list(user: User, db: State, sample_id: Text) -> List<Answer> {
+  claim succeeds == db.samples.has(sample_id)
+
+  // Staff look here before they report a visitor again, so it has each saved answer once.
+  claim if succeeds {
+    is_permutation(
+      result.map(it => (it.id, it.offer, it.reported_at)),
+      db.answers_about(sample_id).map(((id, saved)) => (id, saved.offer, saved.reported_at)),
+    )
+  }
+
   sample = access.sample(db, user, sample_id)
   access.answers(db, user, sample_id).map(((id, saved)) => Answer {
     id,
@@ -41,9 +51,12 @@ export mutation report(
   claim if succeeds {
     key = (sample_id, result)
     old db.answers.row(key) is none
-      and db.answers.row(key)?.offer == offer
+      and db.answers.row(key)
+        == state.Answer { offer, reporter_id: user.id, reported_at: old tx.now }
       and db.answers.differs_only_at(old db.answers, key)
   }
+
+  claim identical(db, State { ..old db, answers: db.answers })
 
   if not access.sample(db, user, sample_id).is_on_counter {
     fail calls.invalid("This sample has been taken off the counter, so that answer wasn't saved.")
@@ -70,6 +83,7 @@ export mutation remove(user: User, edit db: State, sample_id: Text, id: Text) {
   claim succeeds == may_remove(old db, user, sample_id, id)
   claim if succeeds { db.answers.row((sample_id, id)) is none }
   claim db.answers.differs_only_at(old db.answers, (sample_id, id))
+  claim identical(db, State { ..old db, answers: db.answers })
 
   _ = access.answer_to_remove(db, user, sample_id, id)
   db.answers.remove((sample_id, id))

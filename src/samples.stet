@@ -84,6 +84,10 @@ fn details_of(db: State, user: User, id: Str) -> Details {
 }
 
 export query details(user: User, db: State, id: Text) -> Details {
+  claim if db.is_whole() {
+    succeeds == (roles.is_buyer(user.role) and db.samples.has(id))
+  }
+
   claim if succeeds { result.are_saved(db, id) }
 
   details_of(db, user, id)
@@ -95,6 +99,9 @@ export mutation add(user: User, edit db: State, edit tx: Tx, new: Details) -> Te
   claim if succeeds {
     new.are_saved(db, result) and leaves_others(old db, db, result)
   }
+
+  claim if succeeds { db.samples.row(result)?.is_on_counter == true }
+  claim identical(db.answers, old db.answers)
 
   buyer = access.as_buyer(user)
   id = tx.new_id()
@@ -108,6 +115,9 @@ export mutation update(user: User, edit db: State, id: Text, change: Edit<Detail
   claim if succeeds { result.are_saved(db, id) and leaves_others(old db, db, id) }
   claim identical(db.answers, old db.answers)
 
+  // Correcting a sample that was put away doesn't open it to answers again.
+  claim db.samples.row(id)?.is_on_counter == old db.samples.row(id)?.is_on_counter
+
   buyer = access.as_buyer(user)
   edited = change.over(details_of(db, user, id))
   db.samples.put(id, state.Sample { ..access.sample(db, user, id), product: edited.product })
@@ -116,8 +126,13 @@ export mutation update(user: User, edit db: State, id: Text, change: Edit<Detail
 }
 
 export mutation set_on_counter(user: User, edit db: State, id: Text, is_on_counter: Bool) {
+  claim succeeds == (roles.is_buyer(user.role) and old db.samples.has(id))
   claim if succeeds { db.samples.row(id)?.is_on_counter == is_on_counter }
   claim leaves_others(old db, db, id) and identical(db.answers, old db.answers)
+
+  // It loses nothing that the buyer recorded.
+  claim db.samples.row(id)?.product == old db.samples.row(id)?.product
+  claim identical(db.costs, old db.costs)
 
   _ = access.as_buyer(user)
   db.samples.put(id, state.Sample { ..access.sample(db, user, id), is_on_counter })
@@ -127,6 +142,11 @@ export mutation set_on_counter(user: User, edit db: State, id: Text, is_on_count
 export mutation delete(user: User, edit db: State, seen: Seen<Sample>) {
   claim if succeeds { not db.samples.has(seen.value.id) }
   claim leaves_others(old db, db, seen.value.id)
+
+  // The buyer was shown the number of answers that go with it.
+  claim if succeeds {
+    seen.value.demand.asked == (old db).answers_about(seen.value.id).size
+  }
 
   _ = access.as_buyer(user)
   id = seen.value.id
