@@ -12,13 +12,19 @@ import server/http
 import server/private_rows
 import server/saved_state
 import ./access
+import ./forecasts
 import ./people
 import ./privacy  // so that its claims are proved
 import ./routes
+import ./samples
 import ./state { database }
 
 // The only way to read saved costs is a function that takes an `access.Buyer`.
 claim never uses private_rows.read_as except [access.costs]
+
+// Only the exports that privacy.stet has proofs about can reach it. Being the buyer isn't enough,
+// since a call about people could then copy a cost into a name that staff see.
+claim never uses access.costs except [forecasts.add_routes, samples.add_routes]
 
 fn main() {
   system.private_file_modes()  // so that this machine's other users can't read what it saves
