@@ -1,3 +1,4 @@
+import tasks
 import test_tabs { open_tab }
 import server/scenarios { TestClient, anonymous, checkpoint }
 import ./account { mailed_code, signed_in }
@@ -63,5 +64,26 @@ test "a buyer can disable another, even the first, but not themselves" with scen
     ann.send(Server.people.set_disabled(id_of(ann, "buyer"), true))
     expect first.send(Server.people.list()) fails e and e.kind is :signed_out
     expect ann.send(Server.people.set_disabled(ann_id, true)) fails e and e.kind is :forbidden
+  })
+}
+
+test "of two buyers who demote or disable each other at once, one is left" with scenarios {
+  play(() => {
+    buyers = [invited("ann", :buyer), invited("bo", :buyer)]
+    is_disabling = each(false, true)
+    simulate(only: [], () => {
+      statuses = tasks.map_index(2, i => {
+        (buyer, other_id) = (buyers[i].0, buyers[1 - i].1)
+        if is_disabling {
+          buyer.post_call(Server.people.set_disabled(other_id, true)).status()
+        } else {
+          buyer.post_call(Server.people.set_role(other_id, :staff)).status()
+        }
+      })
+
+      expect statuses.count(status => status == 200) == 1
+      expect buyers.count(((buyer, _)) => buyer.post_call(Server.people.list()).status() == 200)
+        == 1
+    })
   })
 }

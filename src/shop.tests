@@ -31,3 +31,14 @@ test "staff can't change the currency" {
       and e.kind is :forbidden
   })
 }
+
+// The access test can't try these, since its shop already has answers.
+test "each currency can be chosen, and only by the buyer" {
+  play(() => {
+    (buyer, ann) = (signed_in("buyer"), joined("ann"))
+    currency = each(Currency.all)
+    choosing = Server.shop.set_currency(Edit.of(Currency.usd, currency))
+    expect ann.send(choosing) fails e and e.kind is :forbidden
+    expect buyer.send(choosing) == currency and ann.send(Server.shop.currency()) == currency
+  })
+}
