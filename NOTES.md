@@ -6,9 +6,12 @@ The brief is silent on these. Each has the answer that the app gives today.
 - **Is the expected audience a secret too?** Yes. It's kept with the costs, for the buyer alone.
 - **Can there be more than one buyer?** Yes. A buyer can make someone else a buyer, who then sees every cost. There's no other kind of admin, since whoever gives out roles could give themselves the costs.
 - **How large is a production run?** Just what would sell. There's no minimum order, unsold stock or tax.
-- **What's the best price if every price loses money?** The one that loses least, of those at which somebody would buy. It's shown as the smallest loss, and isn't recommended.
+- **What's the best price if every price loses money?** The one that loses least, of those at which somebody would buy. It's shown as the smallest loss, and isn't recommended. If every answer is below the unit cost, selling nothing loses less still: with a setup of 500, a unit cost of 10, an audience of 1,000 and one answer of 5, the page says "Smallest loss at $5.00", which is 5,500, though $6 would lose only the 500. The alternative is to name no price then.
 - **Is an answer of 0 a price?** No. It's refused, and staff are pointed to "No interest".
 - **If a tap may or may not have been saved, is the same tap afterward a second try or another visitor?** Another visitor. Staff are told to look under Answers before they report the first again, since it would otherwise count twice.
+- **Do a buyer's invitations end when they're demoted or disabled?** No. Someone whom they invited as a buyer can still accept within the week, and then sees every cost. People lists the invitation, and another buyer can withdraw it. The alternative is to record who invited whom, and withdraw them together.
+- **How long does a buyer stay signed in on a shared till?** For 30 days, or until they sign out, and whoever uses that browser meanwhile sees the costs. The alternative is to sign out after some idle minutes, which would apply to staff too.
+- **What if the currency changes while the shop's first answer is on its way?** The number stands, so $10 is saved as £10, as the costs are. The alternative is to refuse that answer.
 
 ## Rules that always hold
 Who may see and do what:
