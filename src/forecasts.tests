@@ -1,4 +1,5 @@
 // Scenes that read back the buyer's figures, and compare them with answers worked out by hand.
+import calls { Edit }
 import test_tabs { BrowserTab, css, role }
 import server/scenarios { TestClient, becomes_true, wait }
 import ../share/costs { SetupCost }
@@ -6,7 +7,7 @@ import ./account { joined, signed_in }
 import ./answers { report_all }
 import ./main { play }
 import ./people { invited }
-import ./samples { add_sample }
+import ./samples { Details, add_sample }
 import ./staircase { dot_position }
 
 with scenarios, test_tabs
@@ -20,6 +21,12 @@ fn add_mug(buyer: TestClient, setup: SetupCost = 500) -> Text {
 }
 
 fn profit_tab(user: TestClient, id: Str) -> BrowserTab { user.open_tab("/samples/{id}?tab=profit") }
+
+fn downloaded_lines(tab: BrowserTab) -> List<Text> {
+  tab.click("Download")
+  text = tab.downloads()[0].text().replace("\u{feff}", "").replace(`"`, "")
+  text.lines().map(line => Text(line))
+}
 
 fn headline(tab: BrowserTab) -> List<Text> { tab.texts(css(".stats dd")) }
 
@@ -87,6 +94,73 @@ test "a price that loses money isn't called the best" {
     expect headline(tab) == ["$10.00", "-$100.00", "100", "At no price"]
     expect tab.is_visible("Smallest loss at") and not tab.is_visible("Best price")
   })
+}
+
+const vase_costs = Costs { setup: 500, unit: 10, audience: 1_000 }
+
+test "no price is named while every answer is below the unit cost" {
+  play(() => {
+    buyer = signed_in("buyer")
+    vase = add_sample(buyer, "Vase", vase_costs)
+    (asked, cautions, name) = each(
+      (
+        1,
+        ["Only 1 visitor has been asked. Aim for 30 or more before you order."],
+        "Vase Needs more answers",
+      ),
+      (
+        29,
+        ["Only 29 visitors have been asked. Aim for 30 or more before you order."],
+        "Vase Needs more answers",
+      ),
+      (30, List<Text>(), "Vase"),
+    )
+    for _ in 0..asked { report_all(buyer, vase, [5]) }
+
+    tab = profit_tab(buyer, vase)
+    expect not tab.is_visible("Smallest loss at") and not tab.is_visible("Best price")
+    expect tab.count(css(".stats, .profit-card, .sums, table")) == 0
+    expect tab.texts(css(".below-cost :is(h2, p)")) == [
+      "Nobody who was asked would pay the unit cost",
+      "The unit cost is $10.00, and the highest answer is $5.00. This sample breaks even at no price.",
+    ]
+    expect tab.texts(css(".alert")) == cautions
+    expect tab.is_visible("Staircase of demand") and tab.is_visible("Edit the costs")
+
+    tab.click("Compare")
+    expect tab.texts(css("td")) == [name, "On", "{asked}", "–", "–", "–", "At no price"]
+    expect downloaded_lines(tab)[1] == "Vase,USD,500.00,10.00,1000,{asked},,,,"
+  })
+}
+
+test "an answer at the unit cost is named, until that cost rises by a cent" {
+  play(() => {
+    (buyer, ann) = (signed_in("buyer"), joined("ann"))
+    vase = add_sample(buyer, "Vase", vase_costs)
+    report_all(ann, vase, [5, 10])
+    staff_screen = profit_tab(ann, vase).screen()
+
+    tab = profit_tab(buyer, vase)
+    expect tab.is_visible("Smallest loss at")
+    expect headline(tab) == ["$10.00", "-$500.00", "500", "At no price"]
+
+    no_setup = Costs { ..vase_costs, setup: 0 }
+    change_costs(buyer, vase, no_setup)
+    tab.reload()
+    expect tab.is_visible("Best price") and headline(tab) == ["$10.00", "$0.00", "500", "$10.00"]
+    expect profit_tab(ann, vase).screen() == staff_screen
+
+    change_costs(buyer, vase, Costs { ..no_setup, unit: 10.01 })
+    tab.reload()
+    expect headline(tab).is_empty()
+    expect tab.has_text(css(".below-cost"), "is $10.01, and the highest answer is $10.00.")
+    expect profit_tab(ann, vase).screen() == staff_screen
+  })
+}
+
+fn change_costs(buyer: TestClient, id: Str, costs: Costs) {
+  saved = buyer.send(Server.samples.details(id))
+  _ = buyer.send(Server.samples.update(id, Edit.of(saved, Details { ..saved, costs })))
 }
 
 test "the buyer is cautioned until there are enough answers" {
@@ -173,10 +247,7 @@ test "the buyer downloads the comparison as a spreadsheet" {
   play(() => {
     buyer = signed_in("buyer")
     _ = add_mug(buyer)
-    tab = buyer.open_tab("/compare")
-    tab.click("Download")
-    lines = tab.downloads()[0].text().replace("\u{feff}", "").replace(`"`, "")
-    expect lines.lines() == [
+    expect downloaded_lines(buyer.open_tab("/compare")) == [
       "sample,currency,setup_cost,unit_cost,audience,asked,price,sales,profit,breaks_even",
       "Mug,USD,500.00,2.00,125,5,10.00,100,300.00,7.00 to 10.00 and 22.00 to 30.00",
     ]
