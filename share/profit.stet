@@ -68,16 +68,19 @@ pub fn estimate(demand: Demand, costs: Costs, price: Price) -> Estimate {
 
 pub fn best_price(demand: Demand, costs: Costs) -> Price? {
   claim never panics
-  claim (result is none) == (demand.buyers_at(0.01) == 0)
 
-  // The buyer is never told to charge a price that nobody would pay.
-  claim if result is some(best) { demand.buyers_at(best) > 0 }
+  // A price is named exactly when somebody would pay the unit cost.
+  claim (result is none)
+    == every price: Price { price < costs.unit or demand.buyers_at(price) == 0 }
 
-  // No price that sells earns more, and equal profits favor the lower price.
+  // The buyer is never told to charge a price that nobody would pay, or to lose money on each sale.
+  claim if result is some(best) { demand.buyers_at(best) > 0 and best >= costs.unit }
+
+  // No price earns more, not even one that sells nothing, and equal profits favor the lower price.
   claim if result is some(best) {
     every other: Price {
       lead = exact_profit(demand, costs, best) - exact_profit(demand, costs, other)
-      if other < best { lead > 0 } else { lead >= 0 or demand.buyers_at(other) == 0 }
+      if other < best { lead > 0 } else { lead >= 0 }
     }
   }
 
