@@ -6,7 +6,6 @@ The brief is silent on these. Each has the answer that the app gives today.
 - **Is the expected audience a secret too?** Yes. It's kept with the costs, for the buyer alone.
 - **Can there be more than one buyer?** Yes. A buyer can make someone else a buyer, who then sees every cost. There's no other kind of admin, since whoever gives out roles could give themselves the costs.
 - **How large is a production run?** Just what would sell. There's no minimum order, unsold stock or tax.
-- **What's the best price if every price loses money?** The one that loses least, of those at which somebody would buy. It's shown as the smallest loss, and isn't recommended. If every answer is below the unit cost, selling nothing loses less still: with a setup of 500, a unit cost of 10, an audience of 1,000 and one answer of 5, the page says "Smallest loss at $5.00", which is 5,500, though $6 would lose only the 500. The alternative is to name no price then.
 - **Is an answer of 0 a price?** No. It's refused, and staff are pointed to "No interest".
 - **If a tap may or may not have been saved, is the same tap afterward a second try or another visitor?** Another visitor. Staff are told to look under Answers before they report the first again, since it would otherwise count twice.
 - **Do a buyer's invitations end when they're demoted or disabled?** No. Someone whom they invited as a buyer can still accept within the week, and then sees every cost. People lists the invitation, and another buyer can withdraw it. The alternative is to record who invited whom, and withdraw them together.
@@ -17,7 +16,7 @@ The brief is silent on these. Each has the answer that the app gives today.
 Who may see and do what:
 - Someone who isn't signed in sees nothing of the shop. Nobody joins without the buyer's invitation.
 - Staff see every sample, its answers and its staircase, and report answers.
-- Only the buyer sees costs, audiences, or anything worked out from them: profits, best prices and break-even ranges.
+- Only the buyer sees costs, audiences, or anything worked out from them: profits, best prices, break-even ranges, and even that every answer is below the unit cost.
 - Only the buyer adds, changes or deletes a sample or its costs, or manages people. The buyer can do all that staff can.
 
 Answers:
@@ -31,11 +30,14 @@ Figures:
 - A visitor counts as buying at every price up to and including their answer, so the staircase never rises.
 - Uninterested visitors buy at no price, and stay in the total.
 - Estimated profit is audience × (visitors who would buy ÷ visitors asked) × (price − unit cost) − setup cost.
-- No price at which somebody would buy earns more than the best price. Equal profits favor the lower price.
+- No price earns more than the one that's named, not even a price at which nobody would buy. Equal profits favor the lower price.
+- A price is named exactly when somebody would pay the unit cost.
 - A price is in a break-even range exactly when somebody would buy at it and its profit is zero or more. There can be several ranges. They run from low to high, and only a loss splits two.
 
 ## Other rules
 - Prices are compared by their exact profit. A profit is then shown rounded down to the cent, so a loss never looks like breaking even. Sales are shown to the nearest whole item, with a half rounded up.
+- A price that loses money isn't called the best. It's shown as the smallest loss.
+- If visitors have named prices and every one is below the unit cost, Profit says so, gives that cost and the highest answer, and says that the sample breaks even at no price. It keeps the staircase and the caution, and has no other figures, profit chart or "Try a price". Compare and the spreadsheet give no price, sales or profit.
 - A price is from 0.01 to 100,000, a unit cost from 0 to 100,000, a setup cost from 0 to 10,000,000, and an audience from 1 to 100,000,000.
 - The shop has one currency, which starts as US dollars. The buyer can change it only while no answer is saved, and costs aren't converted.
 - The one-tap prices are a sample's eight commonest answers, made up with round prices. They stay put while someone has them on screen.

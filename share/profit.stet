@@ -86,6 +86,10 @@ pub fn best_price(demand: Demand, costs: Costs) -> Price? {
 
   proof steps_are_in_order(demand)
 
+  // If every sale would lose money, selling nothing does better than any price.
+  highest = try demand.highest_offer()
+  if highest < costs.unit { return none }
+
   // Profit climbs along each step, so only a step's own price can be the best. The audience and the
   // setup cost are the same at every price, and `max_by` keeps the first of equals.
   demand.steps.max_by(step => i128(step.buyers) * (step.price.units - costs.unit.units))?.price

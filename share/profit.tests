@@ -46,7 +46,11 @@ test "equal profits favor the lower price" {
 }
 
 test "if every price loses, the best loses least" {
-  expect best_price(demand_of([1, 2, 3]), mug_costs) == 3
+  expect best_price(demand_of([1, 2, 3, 4]), mug_costs) == 4
+}
+
+test "there's no best price if every answer is below the unit cost" {
+  expect best_price(demand_of([1, 2, each(3, 3.99)]), mug_costs) is none
 }
 
 test "there's no best price if nobody is interested" {

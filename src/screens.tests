@@ -2,6 +2,7 @@
 import test_tabs { css }
 import server/scenarios { TestClient }
 import ../share/costs { Costs }
+import ../share/money { Price }
 import ../share/product { Category, Product }
 import ./account { joined, signed_in }
 import ./answers { report_all }
@@ -103,9 +104,11 @@ test "the profit screen draws the smallest and largest amounts" with scenarios, 
       Costs { setup: 10_000_000, unit: 100_000, audience: 100_000_000 },
     )
     vase = stock(buyer, "Vase", :other, costs)
-    report_all(buyer, vase, [0.01, each(0.01, 100_000)])
+    highest: Price = each(0.01, 100_000)
+    report_all(buyer, vase, [0.01, highest])
     tab = buyer.open_tab("/samples/{vase}?tab=profit")
-    expect tab.count(css("polyline")) == 3 and tab.count(css(".sums dd")) == 9
+    drawn = (tab.count(css("polyline")), tab.count(css(".sums dd")), tab.count(css(".below-cost")))
+    expect drawn == if highest < costs.unit { (1, 0, 1) } else { (3, 9, 0) }
   })
 }
 

@@ -102,7 +102,8 @@ def main():
             forecast = call("forecasts/one", id=mug)
             check_longest_staircase(forecast["sample"])
 
-    profits = {price: profit_at(price, answers) for price in range(1, max(filter(None, answers)) + 1)}
+    # The last of these prices is one at which nobody would buy.
+    profits = {price: profit_at(price, answers) for price in range(1, max(filter(None, answers)) + 2)}
     best = max(profits, key=lambda price: (profits[price], -price))
     in_ranges = [p for r in forecast["break_even"] for p in range(cents(r["low"]), cents(r["high"]) + 1)]
     assert forecast["sample"]["demand"]["asked"] == len(answers)

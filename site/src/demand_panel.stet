@@ -36,7 +36,7 @@ view DemandFigures(sample: Sample) {
   </dl>
 }
 
-view DemandChart(sample: Sample) {
+pub view DemandChart(sample: Sample) {
   var cursor = Cursor {}
 
   if sample.demand.steps.first() is some(lowest) {

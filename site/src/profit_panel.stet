@@ -7,7 +7,7 @@ import ../../src/forecasts { Forecast }
 import ./amounts { MoneyField }
 import ./charts/plot { Cursor }
 import ./charts/profit_chart { ProfitChart }
-import ./demand_panel { DemandCard }
+import ./demand_panel { DemandCard, DemandChart }
 import ./price_table { PriceTable }
 import ./verdict
 
@@ -18,13 +18,33 @@ pub view ProfitPanel(sample_id: Text) {
 
   if forecast.best is some(best) {
     <Outlook forecast={forecast} best={best}/>
+  } else if forecast.sample.demand.highest_offer() is some(highest) {
+    <BelowCost forecast={forecast} highest={highest}/>
   } else {
     <div class="empty">
       <Icon name={icons.chart_line}/>
       <h2>"Nothing to estimate yet"</h2>
-      <p>"The best price appears as soon as a visitor says what they would pay."</p>
+      <p>"The best price appears as soon as a visitor would pay the unit cost."</p>
     </div>
   }
+}
+
+view BelowCost(forecast: Forecast, highest: Price) {
+  live unit_cost = amounts.full(forecast.costs.unit, forecast.sample.currency)
+  live highest_answer = amounts.full(highest, forecast.sample.currency)
+
+  <div class="stack outlook">
+    <div class="card stack below-cost">
+      <h2>"Nobody who was asked would pay the unit cost"</h2>
+      <p>
+        "The unit cost is " <strong>{@unit_cost}</strong> ", and the highest answer is "
+        <strong>{@highest_answer}</strong> ". This sample breaks even at no price."
+      </p>
+      <a href="/samples/{forecast.sample.id}/edit">"Edit the costs"</a>
+    </div>
+    if verdict.caution(forecast) is some(caution) { <p class="alert warning">{caution}</p> }
+    <DemandChart sample={forecast.sample}/>
+  </div>
 }
 
 view Outlook(forecast: Forecast, best: Estimate) {

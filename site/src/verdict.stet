@@ -32,7 +32,7 @@ pub fn caution(forecast: Forecast) -> Text? {
   if forecast.best?.buyers is some(buyers) and buyers < enough_buyers {
     "This price rests on just {buyers.with_noun("visitor", "visitors")}, so one more answer could move it a long way."
   } else if 1 <= asked < enough_answers {
-    "Only {asked} visitors have been asked. Aim for {enough_answers} or more before you order."
+    "Only {asked.with_noun("visitor has", "visitors have")} been asked. Aim for {enough_answers} or more before you order."
   } else {
     none
   }
