@@ -15,7 +15,7 @@ pub fn invited(name: Str, role: Role = :staff) -> (TestClient, Text) {
   (signed_in(name), id_of(buyer, name))
 }
 
-fn id_of(buyer: TestClient, name: Str) -> Text {
+pub fn id_of(buyer: TestClient, name: Str) -> Text {
   everyone = buyer.send(Server.people.list())
   copy (everyone.first_where(it => it.email == "{name}@example.com") else panic("not listed")).id
 }
