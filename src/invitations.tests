@@ -1,6 +1,6 @@
 // Scenes of what becomes of the waiting invitations when someone's account is changed.
 import test_tabs { css }
-import server/scenarios { TestClient, anonymous, checkpoint, wait }
+import server/scenarios { Reply, TestClient, anonymous, checkpoint, wait }
 import ./account { mailed_code, signed_in }
 import ./main { play }
 import ./people { id_of, invited }
@@ -67,5 +67,79 @@ test "disabling staff, or changing a buyer who is only invited, withdraws nothin
 
     expect tab.count(css(".toast")) == 0 and names(buyer) == ["Buyer", "ann", "bo", "cy"]
     expect accepts(bo) and signed_in("bo").send(Server.account.is_buyer())
+  })
+}
+
+data Account { name: Text, role: Role, has_joined: Bool, is_disabled: Bool }
+
+// One account of each kind.
+fn cast() -> List<Account> {
+  var accounts = List<Account>()
+  for role in Role.all {
+    for has_joined in [false, true] {
+      for is_disabled in [false, true] {
+        accounts.push(Account { name: "person{accounts.size}", role, has_joined, is_disabled })
+      }
+    }
+  }
+
+  accounts
+}
+
+// Returns the code that it was invited with.
+fn add_account(buyer: TestClient, account: Account) -> Text {
+  code = invite(buyer, account.name, account.role)
+  if account.has_joined { expect accepts(code) }
+  _ = buyer.send(Server.people.set_disabled(id_of(buyer, account.name), account.is_disabled))
+  code
+}
+
+// All that a buyer can ask for about someone else's account.
+type Change =
+  | make_staff
+  | make_buyer
+  | disable
+  | enable
+  | withdraw
+  | invite_as_staff
+  | invite_as_buyer
+
+fn ask_for(buyer: TestClient, change: Change, name: Str) -> Reply {
+  (id, email) = (id_of(buyer, name), "{name}@example.com")
+  match change {
+    :make_staff => buyer.post_call(Server.people.set_role(id, :staff))
+    :make_buyer => buyer.post_call(Server.people.set_role(id, :buyer))
+    :disable => buyer.post_call(Server.people.set_disabled(id, true))
+    :enable => buyer.post_call(Server.people.set_disabled(id, false))
+    :withdraw => buyer.post_call(Server.people.withdraw(id))
+    :invite_as_staff => buyer.post_call(Server.people.invite(name, email, :staff))
+    :invite_as_buyer => buyer.post_call(Server.people.invite(name, email, :buyer))
+  }
+}
+
+test "any change to any account withdraws the buyers' invitations just if it removes a buyer" {
+  set_time_limit(3m)
+  (target, change) = (each(cast()), each(Change.all))
+  play(() => {
+    buyer = signed_in("buyer")
+    codes = Map.of(cast(), account => (copy account.name, add_account(buyer, account)))
+    before = buyer.send(Server.people.list())
+    reply = ask_for(buyer, change, target.name)
+    after = buyer.send(Server.people.list())
+
+    // This goes by what became of the account, whichever call did it.
+    now = after.first_where(person => person.name == target.name)
+    has_lost_access = now?.role != :buyer or (now?.is_disabled == true and not target.is_disabled)
+    is_removal = target.role is :buyer and target.has_joined and has_lost_access
+
+    for person in before {
+      if person.name == target.name { continue }
+      is_withdrawn = is_removal and person.is_invited and person.role is :buyer
+      expect after.has(person) == not is_withdrawn
+      expect reply.contains(person.email) == is_withdrawn
+      if person.is_invited and not person.is_disabled {
+        expect accepts(codes[person.name]) == not is_withdrawn
+      }
+    }
   })
 }
