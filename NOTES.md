@@ -8,7 +8,6 @@ The brief is silent on these. Each has the answer that the app gives today.
 - **How large is a production run?** Just what would sell. There's no minimum order, unsold stock or tax.
 - **Is an answer of 0 a price?** No. It's refused, and staff are pointed to "No interest".
 - **If a tap may or may not have been saved, is the same tap afterward a second try or another visitor?** Another visitor. Staff are told to look under Answers before they report the first again, since it would otherwise count twice.
-- **Do a buyer's invitations end when they're demoted or disabled?** No. Someone whom they invited as a buyer can still accept within the week, and then sees every cost. People lists the invitation, and another buyer can withdraw it. The alternative is to record who invited whom, and withdraw them together.
 - **How long does a buyer stay signed in on a shared till?** For 30 days, or until they sign out, and whoever uses that browser meanwhile sees the costs. The alternative is to sign out after some idle minutes, which would apply to staff too.
 - **What if the currency changes while the shop's first answer is on its way?** The number stands, so $10 is saved as £10, as the costs are. The alternative is to refuse that answer.
 
@@ -17,6 +16,7 @@ Who may see and do what:
 - Someone who isn't signed in sees nothing of the shop. Nobody joins without the buyer's invitation.
 - Staff see every sample, its answers and its staircase, and report answers.
 - Only the buyer sees costs, audiences, or anything worked out from them: profits, best prices, break-even ranges, and even that every answer is below the unit cost.
+- No waiting invitation to be a buyer outlasts the removal of a buyer who had joined.
 - Only the buyer adds, changes or deletes a sample or its costs, or manages people. The buyer can do all that staff can.
 
 Answers:
@@ -47,3 +47,5 @@ Figures:
 - A double click, or the same button pressed again by finger or key within half a second, counts once, and staff are told so.
 - Once three visitors have named a price, a typed amount of over three times the highest is questioned before it's saved.
 - The buyer is cautioned while fewer than 5 visitors would buy at the best price, or from 1 to 29 have been asked, even if none was interested. The spreadsheet has no cautions.
+- When a buyer who has joined is disabled or made staff, the same change withdraws every unaccepted invitation whose role is buyer, whoever sent it. That includes a disabled invitation, and making a disabled buyer staff. Disabling someone who is already disabled withdraws nothing.
+- The buyer who made that change gets a notice of each name and address that was withdrawn. It stays until it's dismissed or the page is reloaded.

@@ -69,7 +69,7 @@ test "neither staff nor a former buyer can tell what the costs were changed to, 
     mug = add_sample(di, "Mug")
     report_all(ann, mug, [8, 12], uninterested: 1)
     _ = di.send(Server.forecasts.one(mug))
-    buyer.send(Server.people.set_role(di_id, :staff))
+    _ = buyer.send(Server.people.set_role(di_id, :staff))
 
     _ = worlds.secretly_either(
       owner: buyer,

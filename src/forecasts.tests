@@ -192,7 +192,7 @@ test "a buyer who is made staff stops seeing profit, even on a screen that's ope
     (buyer, (deputy, deputy_id)) = (signed_in("buyer"), invited("di", :buyer))
     tab = profit_tab(deputy, add_mug(buyer))
     expect tab.is_visible("Estimated profit")
-    buyer.send(Server.people.set_role(deputy_id, :staff))
+    _ = buyer.send(Server.people.set_role(deputy_id, :staff))
     expect becomes_true(1m, () => not tab.is_visible("Estimated profit"))
   })
 }

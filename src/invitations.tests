@@ -1,4 +1,5 @@
 // Scenes of what becomes of the waiting invitations when someone's account is changed.
+import tasks
 import test_tabs { css }
 import server/scenarios { Reply, TestClient, anonymous, checkpoint, wait }
 import ./account { mailed_code, signed_in }
@@ -27,7 +28,7 @@ test "removing a buyer withdraws every invitation to be one, and says whose" {
     (first, (second, second_id)) = (signed_in("buyer"), invited("di", :buyer))
     (ann, bo) = (invite(second, "ann", :buyer), invite(second, "bo", :staff))
     cy = invite(second, "cy", :staff)
-    second.send(Server.people.set_role(id_of(second, "cy"), :buyer))
+    _ = second.send(Server.people.set_role(id_of(second, "cy"), :buyer))
     ed = invite(first, "ed", :buyer)
 
     tab = first.open_tab("/people")
@@ -72,11 +73,11 @@ test "disabling staff, or changing a buyer who is only invited, withdraws nothin
 
 data Account { name: Text, role: Role, has_joined: Bool, is_disabled: Bool }
 
-// One account of each kind.
+// One account of each kind. The invited come last, since disabling a buyer would withdraw some.
 fn cast() -> List<Account> {
   var accounts = List<Account>()
-  for role in Role.all {
-    for has_joined in [false, true] {
+  for has_joined in [true, false] {
+    for role in Role.all {
       for is_disabled in [false, true] {
         accounts.push(Account { name: "person{accounts.size}", role, has_joined, is_disabled })
       }
@@ -141,5 +142,40 @@ test "any change to any account withdraws the buyers' invitations just if it rem
         expect accepts(codes[person.name]) == not is_withdrawn
       }
     }
+  })
+}
+
+test "the buyer is told whose invitations were withdrawn, on a bad network and on another screen" {
+  play(() => {
+    (buyer, _) = (signed_in("buyer"), invited("di", :buyer))
+    _ = invite(buyer, "ann", :buyer)
+    tab = buyer.open_tab("/people")
+    tab.set_network(each(:late_request(2s), :lost_reply(1), :repeat(5s)))
+    tab.click("Manage di@example.com")
+    tab.click(each("Disable", "Make staff"))
+    tab.click("Counter")
+    wait(45s)
+    expect tab.has_text(css(".toast"), "withdrawn: ann (ann@example.com).")
+  })
+}
+
+test "an invitation that's sent or accepted just as its sender is removed isn't left waiting" {
+  set_time_limit(2m)
+  play(() => {
+    (first, (second, _)) = (signed_in("buyer"), invited("di", :buyer))
+    code = invite(second, "ann", :buyer)
+    change: Change = each(:disable, :make_staff)
+    simulate(only: [], () => {
+      replies = tasks.map_index(3, i => match i {
+        0 => ask_for(first, change, "di")
+        1 => anonymous().post_call(Server.reset.set_password(code, "a-password"))
+        else => second.post_call(Server.people.invite("bo", "bo@example.com", :buyer))
+      })
+
+      (has_accepted, was_sent) = (replies[1].status() == 200, replies[2].status() == 200)
+      expect names(first) == if has_accepted { ["Buyer", "di", "ann"] } else { ["Buyer", "di"] }
+      expect replies[0].contains("ann@example.com") == not has_accepted
+      expect replies[0].contains("bo@example.com") == was_sent
+    })
   })
 }

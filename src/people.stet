@@ -72,21 +72,50 @@ export mutation withdraw(staff: Staff, edit db: State, edit tx: Tx, id: Text) {
   db.names.remove(id)
 }
 
-export mutation set_role(staff: Staff, edit _db: State, edit tx: Tx, id: Text, role: Role) {
+// This and `set_disabled` return whose invitations were withdrawn by the change.
+export mutation set_role(
+  staff: Staff,
+  edit db: State,
+  edit tx: Tx,
+  id: Text,
+  role: Role,
+) -> List<Invitee> {
+  is_removal = role is not :buyer and is_joined_buyer(tx, id)
   members.set_role(edit tx, id, role.rank(), members.as_staff(staff), database)
+  if is_removal { withdraw_invited_buyers(staff, edit db, edit tx) } else { [] }
 }
 
 // For someone who has left. They're signed out and can't sign in, and their rows stay.
 export mutation set_disabled(
   staff: Staff,
-  edit _db: State,
+  edit db: State,
   edit tx: Tx,
   id: Text,
   is_disabled: Bool,
-) {
-  if is_disabled {
-    members.disable(edit tx, id, members.as_staff(staff), database)
-  } else {
+) -> List<Invitee> {
+  if not is_disabled {
     members.enable(edit tx, id, members.as_staff(staff), database)
+    return []
   }
+
+  // A second Disable, as from an outdated screen, spares the invitations that were sent since.
+  is_removal = is_joined_buyer(tx, id) and tx.members.get(id)?.disabled == false
+  members.disable(edit tx, id, members.as_staff(staff), database)
+  if is_removal { withdraw_invited_buyers(staff, edit db, edit tx) } else { [] }
+}
+
+fn is_joined_buyer(tx: Tx, id: Str) -> Bool {
+  tx.members.get(id) is some(member) and roles.is_buyer(member.role) and not member.invited
+}
+
+pub data Invitee { name: Text, email: Text }
+
+// A buyer who is removed could come back by any of these, since they may have sent it, or raised
+// its role, to an address of their own. A disabled one goes too, as it could be enabled later.
+fn withdraw_invited_buyers(staff: Staff, edit db: State, edit tx: Tx) -> List<Invitee> {
+  waiting = tx.members.list().items.filter(member => member.invited and roles.is_buyer(member.role))
+  invitees =
+    waiting.map(member => Invitee { name: account.name_of(db, member.id), email: member.name })
+  for member in waiting { withdraw(staff, edit db, edit tx, member.id) }
+  invitees
 }

@@ -61,7 +61,7 @@ test "staff can't invite anyone, give a role, or disable anyone" with scenarios 
 test "a buyer can disable another, even the first, but not themselves" with scenarios {
   play(() => {
     ((ann, ann_id), first) = (invited("ann", :buyer), signed_in("buyer"))
-    ann.send(Server.people.set_disabled(id_of(ann, "buyer"), true))
+    _ = ann.send(Server.people.set_disabled(id_of(ann, "buyer"), true))
     expect first.send(Server.people.list()) fails e and e.kind is :signed_out
     expect ann.send(Server.people.set_disabled(ann_id, true)) fails e and e.kind is :forbidden
   })

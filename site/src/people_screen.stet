@@ -1,9 +1,11 @@
 // The buyer's list of accounts. For staff the query is refused, and they get the error page.
 import avatar { Avatar }
 import icons { Icon }
+import locale
 import widgets/dialog
 import widgets/menus
-import ../../src/people { Person }
+import widgets/toasts
+import ../../src/people { Invitee, Person }
 import ./layout { Field, Shell }
 
 const buyer_warning = "A buyer sees every cost and profit, and can demote or disable you."
@@ -60,6 +62,30 @@ view PersonRow(person: Person) {
   </li>
 }
 
+// These two belong to no view, so the buyer is told even if they've gone to another screen.
+action make_staff(id: Text) {
+  queue if running for id
+
+  tell_of_withdrawn(await Server.people.set_role(id, :staff))
+}
+
+action set_disabled(id: Text, is_disabled: Bool) {
+  queue if running for id
+
+  tell_of_withdrawn(await Server.people.set_disabled(id, is_disabled))
+}
+
+// The notice stays until it's dismissed, since People no longer has these addresses.
+fn tell_of_withdrawn(invitees: [Invitee]) {
+  if invitees.is_empty() { return }
+  whose = locale.list(invitees.map(it => "{it.name} ({it.email})"))
+  toasts.show(
+    "Invitations to be a buyer were withdrawn: {whose}. Invite again anyone who should still join.",
+    kind: :warning,
+    duration: 0s,
+  )
+}
+
 view PersonMenu(person: Person) {
   action promote() {
     skip if running
@@ -69,7 +95,7 @@ view PersonMenu(person: Person) {
       detail: buyer_warning,
       accept: "Make buyer",
     ) {
-      await Server.people.set_role(person.id, :buyer)
+      _ = await Server.people.set_role(person.id, :buyer)
     }
   }
 
@@ -78,11 +104,11 @@ view PersonMenu(person: Person) {
     if person.role is :staff {
       <menus.MenuItem on.click={promote()}>"Make buyer…"</menus.MenuItem>
     } else {
-      <menus.MenuItem on.click={Server.people.set_role(person.id, :staff)}>
+      <menus.MenuItem on.click={make_staff(person.id)}>
         "Make staff"
       </menus.MenuItem>
     }
-    <menus.MenuItem on.click={Server.people.set_disabled(person.id, not person.is_disabled)}>
+    <menus.MenuItem on.click={set_disabled(person.id, not person.is_disabled)}>
       if person.is_disabled { "Enable" } else { "Disable" }
     </menus.MenuItem>
     if person.is_invited {
