@@ -9,6 +9,7 @@ import server/built_page
 import server/config
 import server/earlier_pages
 import server/http
+import server/members
 import server/private_rows
 import server/saved_state
 import ./access
@@ -25,6 +26,12 @@ claim never uses private_rows.read_as except [access.costs]
 // Only the exports that privacy.stet has proofs about can reach it. Being the buyer isn't enough,
 // since a call about people could then copy a cost into a name that staff see.
 claim never uses access.costs except [forecasts.add_routes, samples.add_routes]
+
+// Removing a buyer has to withdraw the invitations to be one, so no other call may do it. An
+// invitation sets the role only of someone who hasn't joined.
+claim never uses members.disable except [people.set_disabled]
+claim never uses members.set_role except [people.set_role, people.Invitation.save]
+claim never uses members.remove_account except [members.withdraw_invitation]
 
 fn main() {
   system.private_file_modes()  // so that this machine's other users can't read what it saves
