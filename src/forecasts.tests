@@ -14,13 +14,13 @@ with scenarios, test_tabs
 
 // Each visitor stands for 25 of the audience. At $10 that's 100 × $8 − $500 = $300, and at $30 it's
 // 25 × $28 − $500 = $200.
-fn add_mug(buyer: TestClient, setup: SetupCost = 500) -> Text {
+pub fn add_mug(buyer: TestClient, setup: SetupCost = 500) -> Text {
   mug = add_sample(buyer, "Mug", Costs { setup, unit: 2, audience: 125 })
   report_all(buyer, mug, [10, 30, 10, 10], uninterested: 1)
   mug
 }
 
-fn profit_tab(user: TestClient, id: Str) -> BrowserTab { user.open_tab("/samples/{id}?tab=profit") }
+pub fn profit_tab(user: TestClient, id: Str) -> BrowserTab { user.open_tab("/samples/{id}?tab=profit") }
 
 fn downloaded_lines(tab: BrowserTab) -> List<Text> {
   tab.click("Download")
@@ -28,7 +28,7 @@ fn downloaded_lines(tab: BrowserTab) -> List<Text> {
   text.lines().map(line => Text(line))
 }
 
-fn headline(tab: BrowserTab) -> List<Text> { tab.texts(css(".stats dd")) }
+pub fn headline(tab: BrowserTab) -> List<Text> { tab.texts(css(".stats dd")) }
 
 test "the buyer sees the best price, and both ranges that break even" {
   play(() => {
