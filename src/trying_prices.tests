@@ -1,6 +1,7 @@
 // Scenes of the box in which the buyer tries a price.
 import test_tabs { BrowserTab, css }
 import server/scenarios
+import ../share/money { Money }
 import ./account { signed_in }
 import ./forecasts { add_mug, headline, profit_tab }
 import ./main { play }
@@ -39,5 +40,90 @@ test "what isn't a price gets a message, and no sums" {
     expect messages(tab).is_empty() and answer(tab) == at_15
     tab.type(box, "")
     expect messages(tab).is_empty() and answer(tab) == at_10
+  })
+}
+
+// The mug's highest answer is $30.
+type Cents = Int where 1 <= it <= 3_500
+type Flaw = symbol | comma | third_decimal | negative | too_high | word
+
+type Step =
+  | type_price(Cents)
+  | type_flawed(Cents, Flaw)
+  | empty_the_box
+  | leave_the_box
+  | point_at_chart(is_clicked: Bool)
+  | press_right
+
+type Steps = List<Step> where 1 <= it.size <= 6
+type Held = nothing | price(Money) | flawed(Text)
+
+fn flawed_text(price: Money, flaw: Flaw) -> Text {
+  match flaw {
+    :symbol => "${price}"
+    :comma => "{price}".replace(".", ",")
+    :third_decimal => "{price}5"
+    :negative => "-{price}"
+    :too_high => "{price + 100_000}"
+    :word => "about {price}"
+  }
+}
+
+fn answer_at(price: Money) -> List<Text> {
+  buyers = if price <= 10 { 4 } else if price <= 30 { 1 } else { 0 }
+  earned = (price - 2) * (25 * buyers) - 500
+  (at, sign) = ("${price}", if earned < 0 { "-" } else { "" })
+  [at, "{sign}${earned.abs()}", at, "${earned.abs()}", at, "{buyers} of 5"]
+}
+
+test "whatever the buyer does, the figures are for what's in the box or is pointed at" (
+  steps: Steps,
+) {
+  set_time_limit(3m)
+  play(() => {
+    (tab, chart) = (mug_tab(), css(".profit-card .plot"))
+    var held = Held.nothing
+    for step in steps {
+      match step {
+        :type_price(cents) => {
+          tab.type(box, "{Money.units(cents)}")
+          held = :price(Money.units(cents))
+        }
+        :type_flawed(cents, flaw) => {
+          tab.type(box, flawed_text(Money.units(cents), flaw))
+          held = :flawed(flawed_text(Money.units(cents), flaw))
+        }
+        :empty_the_box => {
+          tab.type(box, "")
+          held = :nothing
+        }
+        :leave_the_box => tab.click(css("h1"))
+        :point_at_chart(is_clicked) => {
+          tab.point_at(chart, tab.bounding_box(chart).width * 0.7, 20.0)
+          expect answer(tab) == answer_at(30)
+          if is_clicked {
+            tab.click(chart)
+            held = :price(30)
+          }
+
+          tab.hover(css("h1"))
+        }
+        :press_right => {
+          tab.press_in(chart, "right")
+          held = match held {
+            :flawed(_) => :price(10)
+            :nothing => :price(30)
+            :price(price) => :price(if price < 10 { 10 } else { max(price, 30) })
+          }
+        }
+      }
+
+      shown = (tab.value(box), messages(tab), answer(tab))
+      expect shown == match held {
+        :nothing => ("", [], answer_at(10))
+        :price(price) => ("{price}", [], answer_at(price))
+        :flawed(text) => (text, [not_a_price], [])
+      }
+    }
   })
 }
