@@ -38,6 +38,7 @@ Figures:
 - Prices are compared by their exact profit. A profit is then shown rounded down to the cent, so a loss never looks like breaking even. Sales are shown to the nearest whole item, with a half rounded up.
 - A price that loses money isn't called the best. It's shown as the smallest loss.
 - If visitors have named prices and every one is below the unit cost, Profit says so, gives that cost and the highest answer, and says that the sample breaks even at no price. It keeps the staircase and the caution, and has no other figures, profit chart or "Try a price". Compare and the spreadsheet give no price, sales or profit.
+- While "Try a price" holds something that isn't a price, it says so and what a price looks like, and there are no sums, and no reading or mark on either chart. Pointing at a chart still shows that price's, and clicking one puts its price in the box. An empty box shows the best price.
 - A price is from 0.01 to 100,000, a unit cost from 0 to 100,000, a setup cost from 0 to 10,000,000, and an audience from 1 to 100,000,000.
 - The shop has one currency, which starts as US dollars. The buyer can change it only while no answer is saved, and costs aren't converted.
 - The one-tap prices are a sample's eight commonest answers, made up with round prices. They stay put while someone has them on screen.

@@ -20,7 +20,9 @@ pub fn add_mug(buyer: TestClient, setup: SetupCost = 500) -> Text {
   mug
 }
 
-pub fn profit_tab(user: TestClient, id: Str) -> BrowserTab { user.open_tab("/samples/{id}?tab=profit") }
+pub fn profit_tab(user: TestClient, id: Str) -> BrowserTab {
+  user.open_tab("/samples/{id}?tab=profit")
+}
 
 fn downloaded_lines(tab: BrowserTab) -> List<Text> {
   tab.click("Download")

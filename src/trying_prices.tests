@@ -1,8 +1,8 @@
 // Scenes of the box in which the buyer tries a price.
-import test_tabs { BrowserTab, css }
+import test_tabs { BrowserTab, css, open_blank_tab }
 import server/scenarios
 import ../share/money { Money }
-import ./account { signed_in }
+import ./account { sign_in_by_form, signed_in }
 import ./forecasts { add_mug, headline, profit_tab }
 import ./main { play }
 
@@ -40,6 +40,28 @@ test "what isn't a price gets a message, and no sums" {
     expect messages(tab).is_empty() and answer(tab) == at_15
     tab.type(box, "")
     expect messages(tab).is_empty() and answer(tab) == at_10
+  })
+}
+
+test "a German browser may write a price with a comma" {
+  play(() => {
+    (mug, tab) = (add_mug(signed_in("buyer")), open_blank_tab())
+    tab.set_language("de")
+    tab.visit("/samples/{mug}?tab=profit")
+    sign_in_by_form(tab, "buyer", "a-password")
+    tab.type(box, each("12,50", "12.50"))
+    expect messages(tab).is_empty() and answer(tab)[0] == "$12.50"
+  })
+}
+
+test "on a phone, the box stays put when its sums give way to the message" {
+  play(() => {
+    tab = mug_tab()
+    tab.resize(360, 740)
+    tab.scroll_by("Edit the costs", 0.0, 2_000.0)
+    before = tab.bounding_box(box)
+    tab.type(box, "0")
+    expect messages(tab) == [not_a_price] and tab.bounding_box(box) == before
   })
 }
 
@@ -102,7 +124,8 @@ test "whatever the buyer does, the figures are for what's in the box or is point
           tab.point_at(chart, tab.bounding_box(chart).width * 0.7, 20.0)
           expect answer(tab) == answer_at(30)
           if is_clicked {
-            tab.click(chart)
+            tab.pointer_down()
+            tab.pointer_up()
             held = :price(30)
           }
 

@@ -40,7 +40,7 @@ pub view DemandChart(sample: Sample) {
   var cursor = Cursor {}
 
   if sample.demand.steps.first() is some(lowest) {
-    price = @cursor.price() else sample.demand.half_would_pay() else lowest.price
+    price = @cursor.price(sample.demand.half_would_pay() else lowest.price)
     <DemandCard sample={sample} price={price} cursor={edit @cursor}/>
   } else {
     <div class="empty">
@@ -53,16 +53,20 @@ pub view DemandChart(sample: Sample) {
   }
 }
 
-pub view DemandCard(sample: Sample, price: Price, edit cursor: Cursor) {
-  live buyers = sample.demand.buyers_at(price)
+pub view DemandCard(sample: Sample, price: Price?, edit cursor: Cursor) {
   live asked = sample.demand.asked
 
   <figure class="card chart">
     <figcaption>
       <h2>"How many would buy at each price"</h2>
       <p class="demand-reading">
-        "At " <strong>{amounts.full(price, sample.currency)}</strong> ", "
-        <strong>"{@buyers} of {@asked}"</strong> " would buy ({amounts.percent(@buyers, @asked)})"
+        if price is some(marked) {
+          buyers = sample.demand.buyers_at(marked)
+          "At " <strong>{amounts.full(marked, sample.currency)}</strong> ", "
+          <strong>"{buyers} of {@asked}"</strong> " would buy ({amounts.percent(buyers, @asked)})"
+        } else {
+          "Point at the chart to read it"
+        }
       </p>
     </figcaption>
     <Staircase sample={sample} marked={price} cursor={edit @cursor}/>

@@ -49,7 +49,7 @@ view BelowCost(forecast: Forecast, highest: Price) {
 
 view Outlook(forecast: Forecast, best: Estimate) {
   var cursor = Cursor {}
-  live price = @cursor.price() else best.price
+  live price = @cursor.price(best.price)
 
   <div class="stack outlook">
     <Headline forecast={forecast} best={best}/>
@@ -68,9 +68,16 @@ view Outlook(forecast: Forecast, best: Estimate) {
           placeholder={best.price.text()}
           data-never-store=""
           value={edit @cursor.chosen}
+          aria-invalid={if @cursor.is_mistyped() { "true" }}
+          aria-describedby={if @cursor.is_mistyped() { "not-a-price" }}
           on.input={@cursor.hovered = none}
         />
-        <Sums forecast={forecast} price={@price}/>
+        if @cursor.is_mistyped() {
+          <small id="not-a-price" class="field-error" role="alert">
+            "That isn't a price. Enter just a number from 0.01 to 100,000, with up to two decimals, such as 12.50."
+          </small>
+        }
+        if @price is some(tried) { <Sums forecast={forecast} price={tried}/> }
         <a href="/samples/{forecast.sample.id}/edit">"Edit the costs"</a>
       </aside>
     </div>
@@ -105,9 +112,8 @@ view Headline(forecast: Forecast, best: Estimate) {
   </dl>
 }
 
-view ProfitCard(forecast: Forecast, price: Price, edit cursor: Cursor) {
+view ProfitCard(forecast: Forecast, price: Price?, edit cursor: Cursor) {
   live currency = forecast.sample.currency
-  live earned = profit.estimate(forecast.sample.demand, forecast.costs, price).profit
 
   <figure class="card chart profit-card">
     <figcaption>
@@ -118,9 +124,14 @@ view ProfitCard(forecast: Forecast, price: Price, edit cursor: Cursor) {
         }
       </h2>
       <p class="profit-reading">
-        "At " <strong>{amounts.full(price, @currency)}</strong>
-        if @earned < 0 { ", it loses " } else { ", it earns " }
-        <strong>{amounts.full(@earned.abs(), @currency)}</strong>
+        if price is some(marked) {
+          earned = profit.estimate(forecast.sample.demand, forecast.costs, marked).profit
+          "At " <strong>{amounts.full(marked, @currency)}</strong>
+          if earned < 0 { ", it loses " } else { ", it earns " }
+          <strong>{amounts.full(earned.abs(), @currency)}</strong>
+        } else {
+          "Point at the chart to read it"
+        }
       </p>
     </figcaption>
     <ProfitChart forecast={forecast} marked={price} cursor={edit @cursor}/>

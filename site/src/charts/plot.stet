@@ -1,5 +1,6 @@
 // The frame that the charts share, with prices along the bottom. Shapes are drawn in a square of
 // 100 by 100 that's stretched to fit. Labels and dots are HTML, so they keep their size on a phone.
+import editing { Draft }
 import ../../../share/demand { Demand, Step }
 import ../../../share/money { Money, Price }
 import ../../../src/samples { Sample }
@@ -8,11 +9,16 @@ import ./axis { Axis }
 
 pub type Point = (F64, F64)
 
-// The price that someone is pointing at, or else the one that they last chose.
-pub data Cursor { hovered: Price? = none, chosen: Price? = none }
+// The price that someone is pointing at, or else the one that they last chose. They may have typed
+// that, so it's a draft, which tells an empty box from one that holds something else.
+pub data Cursor { hovered: Price? = none, chosen: Draft<Price> = Draft<Price>.blank() }
 
-pub fn Cursor.price(self) -> Price? {
-  if @hovered is none { @chosen } else { @hovered }
+pub fn Cursor.is_mistyped(self) -> Bool { @chosen.value() is none and not @chosen.text().is_blank() }
+
+// `usual` stands in for no choice, and never for a mistyped one.
+pub fn Cursor.price(self, usual: Price) -> Price? {
+  if @hovered is not none { return @hovered }
+  if @is_mistyped() { none } else { @chosen.value() else usual }
 }
 
 // This runs past the highest answer, so that the last drop can be seen.
@@ -25,12 +31,15 @@ pub view Plot(
   sample: Sample,
   y: Axis,
   y_label: view(Int),
-  marked: Price,
+  marked: Price?,
   edit cursor: Cursor,
   children: view(),
   ...div,
 ) {
   live x = price_axis(sample.demand)
+
+  // With no price marked, the slider is at its left end.
+  live cents = marked?.units else 0
 
   fn nearest_step(event: PointerEvent) -> Price? {
     pointer = 100.0 * event.x / event.width
@@ -38,7 +47,7 @@ pub view Plot(
   }
 
   fn move_to(next: Step?) {
-    if next is some(step) { @cursor = Cursor { chosen: step.price } }
+    if next is some(step) { @cursor = Cursor { chosen: Draft.of(step.price) } }
   }
 
   <div
@@ -47,13 +56,13 @@ pub view Plot(
     tabindex="0"
     aria-valuemin="0"
     aria-valuemax={@x.high}
-    aria-valuenow={marked.units}
-    aria-valuetext={amounts.full(marked, sample.currency)}
-    on.keydown.left.prevent={move_to(sample.demand.steps.last_where(step => step.price < marked))}
-    on.keydown.right.prevent={move_to(sample.demand.steps.first_where(step => step.price > marked))}
+    aria-valuenow={@cents}
+    aria-valuetext={amounts.price_or_dash(marked, sample.currency)}
+    on.keydown.left.prevent={move_to(sample.demand.steps.last_where(step => step.price.units < @cents))}
+    on.keydown.right.prevent={move_to(sample.demand.steps.first_where(step => step.price.units > @cents))}
     on.pointermove={@cursor.hovered = nearest_step(event)}
     on.pointerleave={@cursor.hovered = none}
-    on.click={@cursor.chosen = nearest_step(event)}
+    on.click={if nearest_step(event) is some(price) { @cursor.chosen.set(price) }}
     ...
   >
     for tick in y.ticks() {

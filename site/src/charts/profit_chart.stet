@@ -27,14 +27,13 @@ fn corners(forecast: Forecast) -> List<Estimate> {
   estimates
 }
 
-pub view ProfitChart(forecast: Forecast, marked: Price, edit cursor: Cursor) {
+pub view ProfitChart(forecast: Forecast, marked: Price?, edit cursor: Cursor) {
   live sample = forecast.sample
   live estimates = corners(forecast)
   live profits = @estimates.map(estimate => estimate.profit.units)
   live x = price_axis(@sample.demand)
   live y = axis.covering(@profits.min() else 0, @profits.max() else 0)
   live points = @estimates.map(it => (@x.across(it.price.units), @y.down(it.profit.units)))
-  live marked_profit = profit.estimate(@sample.demand, forecast.costs, marked).profit
 
   <Plot
     sample={@sample}
@@ -65,6 +64,9 @@ pub view ProfitChart(forecast: Forecast, marked: Price, edit cursor: Cursor) {
         "Best: {amounts.short(best.price, @sample.currency)}"
       </span>
     }
-    <Marker at={(@x.across(marked.units), @y.down(@marked_profit.units))}/>
+    if marked is some(price) {
+      earned = profit.estimate(@sample.demand, forecast.costs, price).profit
+      <Marker at={(@x.across(price.units), @y.down(earned.units))}/>
+    }
   </Plot>
 }

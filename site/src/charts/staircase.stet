@@ -17,7 +17,7 @@ fn corners(demand: Demand, y: Axis) -> List<Point> {
   points
 }
 
-pub view Staircase(sample: Sample, marked: Price, edit cursor: Cursor) {
+pub view Staircase(sample: Sample, marked: Price?, edit cursor: Cursor) {
   live demand = sample.demand
   live y = axis.covering(0, @demand.asked)
 
@@ -33,7 +33,9 @@ pub view Staircase(sample: Sample, marked: Price, edit cursor: Cursor) {
       <span>"All {@demand.asked} asked"</span>
     </div>
     <Curve points={corners(@demand, @y)} base={100.0}/>
-    <Marker at={(price_axis(@demand).across(marked.units), @y.down(@demand.buyers_at(marked)))}/>
+    if marked is some(price) {
+      <Marker at={(price_axis(@demand).across(price.units), @y.down(@demand.buyers_at(price)))}/>
+    }
   </Plot>
 }
 
