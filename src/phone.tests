@@ -1,10 +1,11 @@
 // Scenes of what the notices cover on a small screen. These need a real browser's layout.
-import test_tabs { BrowserTab, css }
-import server/scenarios
+import test_tabs { BoundingBox, BrowserTab, css }
+import server/scenarios { wait }
+import ../share/product { Product }
 import ./account { joined, signed_in }
 import ./counter { offers }
 import ./main { play }
-import ./samples { add_sample }
+import ./samples { Details, add_sample, usual_costs }
 
 with scenarios, test_tabs
 
@@ -28,5 +29,61 @@ test "on a phone, the navigation, Undo and the pad can all be used after an answ
 
     tab.click("Counter")
     expect tab.address() == "/" and offers(buyer, mug) == [:no_interest]
+  })
+}
+
+// Returns the navigation's links, Sign out, and the pad's controls, where a notice lies over them.
+fn covered(tab: BrowserTab) -> List<BoundingBox> {
+  bar = tab.bounding_box(css(".shell > header"))
+
+  // What has been scrolled behind the top bar is hidden anyway.
+  on_pad = tab.bounding_boxes(css(".pad :is(button, input)")).filter_map(box => {
+    (top, bottom) = (max(box.y, bar.height), box.y + box.height)
+    if top < bottom { BoundingBox { ..box, y: top, height: bottom - top } } else { none }
+  })
+
+  controls = on_pad + tab.bounding_boxes(css("nav a")) + [tab.bounding_box("Sign out")]
+  notices = tab.bounding_boxes(css(".toast"))
+  controls.filter(control => notices.any(notice => notice.overlaps(control)))
+}
+
+// A longer description puts the pad lower down.
+fn till(width: Int, description_size: Int) -> BrowserTab {
+  product = Product { name: "Mug", description: "blue ".repeat(description_size / 5) }
+  mug = signed_in("buyer").send(Server.samples.add(Details { product, costs: usual_costs }))
+  tab = joined("ann").open_tab("/samples/{mug}")
+  tab.resize(width, 740)
+  tab
+}
+
+// The navigation is at the bottom up to a width of 768.
+test "Undo covers no control, at any width and wherever the pad has been scrolled to" {
+  set_time_limit(3m)
+  play(() => {
+    tab = till(width: each(360, 414, 768, 769), description_size: each(0, 150, 500))
+    tab.type("Another amount", "100000")
+    tab.click("Record")
+    for _ in 0..12 {
+      expect tab.is_visible("Undo") and covered(tab).is_empty()
+      tab.scroll_by(css(".shell > header"), 0.0, 40.0)
+    }
+  })
+}
+
+test "nor does a warning that comes with it" {
+  set_time_limit(3m)
+  play(() => {
+    tab = till(width: 360, description_size: each(0, 150, 500))
+    if each(false, true) {
+      tab.double_click("No interest")
+    } else {
+      tab.set_network(:offline)
+      tab.click("$10")
+      wait(1m)
+      tab.set_network(:ok)
+      tab.click("No interest")
+    }
+
+    expect tab.count(css(".toast")) == 2 and covered(tab).is_empty()
   })
 }
