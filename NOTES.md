@@ -44,6 +44,7 @@ Figures:
 - The one-tap prices are a sample's eight commonest answers, made up with round prices. They stay put while someone has them on screen.
 - The pad takes the next answer while earlier ones are being saved, and lists those. A notice of one that failed names it, and stays until it's dismissed or the page is reloaded.
 - Undo takes back the last answer that was entered, and is offered only once that one is saved. If it fails, a notice says which answer is still counted.
+- On a phone, notices are at the top, over the app's name. The navigation, Sign out, Undo and all of the pad can be used together, with nothing to dismiss first. Any further notices go below the first, over the page.
 - If the page is reloaded, closed or signed out of while an answer or an Undo is on its way, or within 10 seconds of its notice, that account's next page on the device names it. The answer's amount and the sample's name stay on the device until then.
 - A double click, or the same button pressed again by finger or key within half a second, counts once, and staff are told so.
 - Once three visitors have named a price, a typed amount of over three times the highest is questioned before it's saved.

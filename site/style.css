@@ -32,3 +32,10 @@ fieldset[name=code] { display: contents }
 
 .gain { color: var(--success) }
 .loss { color: var(--destructive) }
+
+/* At this width the look has the navigation along the bottom, and the pad may be scrolled to anywhere
+   above it. So notices go over the app's name, short of Sign out, and two lines fit within the top bar. */
+@media (width <= 48rem) {
+  .toasts { --toasts-inset: -0.25rem 5.75rem auto 0.5rem; width: auto }  /* The list begins with a gap of 0.5rem. */
+  .toast { min-height: 2.75rem; padding-block: 0.25rem; line-height: 1.2 }
+}
