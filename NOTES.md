@@ -1,23 +1,16 @@
 # Notes
 
 ## Open questions
-The brief is silent on these. Each has the answer that the app gives today.
-
-- **Is the expected audience a secret too?** Yes. It's kept with the costs, for the buyer alone.
-- **Can there be more than one buyer?** Yes. A buyer can make someone else a buyer, who then sees every cost. There's no other kind of admin, since whoever gives out roles could give themselves the costs.
-- **How large is a production run?** Just what would sell. There's no minimum order, unsold stock or tax.
-- **Is an answer of 0 a price?** No. It's refused, and staff are pointed to "No interest".
-- **If a tap may or may not have been saved, is the same tap afterward a second try or another visitor?** Another visitor. Staff are told to look under Answers before they report the first again, since it would otherwise count twice.
-- **How long does a buyer stay signed in on a shared till?** For 30 days, or until they sign out, and whoever uses that browser meanwhile sees the costs. The alternative is to sign out after some idle minutes, which would apply to staff too.
-- **What if the currency changes while the shop's first answer is on its way?** The number stands, so $10 is saved as £10, as the costs are. The alternative is to refuse that answer.
+None.
 
 ## Rules that always hold
 Who may see and do what:
 - Someone who isn't signed in sees nothing of the shop. Nobody joins without the buyer's invitation.
 - Staff see every sample, its answers and its staircase, and report answers.
-- Only the buyer sees costs, audiences, or anything worked out from them: profits, best prices, break-even ranges, and even that every answer is below the unit cost.
+- The audience is as secret as the costs. Only the buyer sees either, or anything worked out from them: profits, best prices, break-even ranges, and even that every answer is below the unit cost.
 - No waiting invitation to be a buyer outlasts the removal of a buyer who had joined.
 - Only the buyer adds, changes or deletes a sample or its costs, or manages people. The buyer can do all that staff can.
+- There may be several buyers, and each sees every cost. There's no other kind of admin, since whoever gives out roles could give themselves the costs.
 
 Answers:
 - An answer is the most that one visitor would pay, or no interest at all. It's counted once, even if the page has to send it again.
@@ -39,15 +32,19 @@ Figures:
 - A price that loses money isn't called the best. It's shown as the smallest loss.
 - If visitors have named prices and every one is below the unit cost, Profit says so, gives that cost and the highest answer, and says that the sample breaks even at no price. It keeps the staircase and the caution, and has no other figures, profit chart or "Try a price". Compare and the spreadsheet give no price, sales or profit.
 - While "Try a price" holds something that isn't a price, it says so and what a price looks like, and there are no sums, and no reading or mark on either chart. Pointing at a chart still shows that price's, and clicking one puts its price in the box. An empty box shows the best price.
+- A production run is just what would sell, for now. There's no minimum order, unsold stock or tax.
+- An answer of 0 isn't a price. It's refused, and staff are pointed to "No interest".
 - A price is from 0.01 to 100,000, a unit cost from 0 to 100,000, a setup cost from 0 to 10,000,000, and an audience from 1 to 100,000,000.
-- The shop has one currency, which starts as US dollars. The buyer can change it only while no answer is saved, and costs aren't converted.
+- The shop has one currency, which starts as US dollars. The buyer can change it only while no answer is saved, and costs aren't converted. An answer that's on its way when it changes keeps its number, so $10 is saved as £10.
 - The one-tap prices are a sample's eight commonest answers, made up with round prices. They stay put while someone has them on screen.
 - The pad takes the next answer while earlier ones are being saved, and lists those. A notice of one that failed names it, and stays until it's dismissed or the page is reloaded.
 - Undo takes back the last answer that was entered, and is offered only once that one is saved. If it fails, a notice says which answer is still counted.
 - On a phone, notices are at the top, over the app's name. The navigation, Sign out, Undo and all of the pad can be used together, with nothing to dismiss first. Any further notices go below the first, over the page.
 - If the page is reloaded, closed or signed out of while an answer or an Undo is on its way, or within 10 seconds of its notice, that account's next page on the device names it. The answer's amount and the sample's name stay on the device until then.
+- The same tap after one that's in doubt is another visitor. Staff are told to look under Answers before they report the first again.
 - A double click, or the same button pressed again by finger or key within half a second, counts once, and staff are told so.
 - Once three visitors have named a price, a typed amount of over three times the highest is questioned before it's saved.
 - The buyer is cautioned while fewer than 5 visitors would buy at the best price, or from 1 to 29 have been asked, even if none was interested. The spreadsheet has no cautions.
+- A buyer stays signed in for 30 days, or until they sign out.
 - When a buyer who has joined is disabled or made staff, the same change withdraws every unaccepted invitation whose role is buyer, whoever sent it. That includes a disabled invitation, and making a disabled buyer staff. Disabling someone who is already disabled withdraws nothing.
 - The buyer who made that change gets a notice of each name and address that was withdrawn. It stays until it's dismissed or the page is reloaded.
