@@ -33,6 +33,9 @@ fieldset[name=code] { display: contents }
 .gain { color: var(--success) }
 .loss { color: var(--destructive) }
 
+/* A notice may list any number of addresses, each of which is one long word. */
+.toast { max-height: 50dvh; overflow-y: auto; overflow-wrap: anywhere; align-items: safe center }
+
 /* At this width the look has the navigation along the bottom, and the pad may be scrolled to anywhere
    above it. So notices go over the app's name, short of Sign out, and two lines fit within the top bar. */
 @media (width <= 48rem) {

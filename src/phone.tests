@@ -5,6 +5,7 @@ import ../share/product { Product }
 import ./account { joined, signed_in }
 import ./counter { offers }
 import ./main { play }
+import ./people { invited }
 import ./samples { Details, add_sample, usual_costs }
 
 with scenarios, test_tabs
@@ -85,5 +86,24 @@ test "nor does a warning that comes with it" {
     }
 
     expect tab.count(css(".toast")) == 2 and covered(tab).is_empty()
+  })
+}
+
+test "a long list of withdrawn invitations fits a phone, and can be dismissed" {
+  play(() => {
+    (buyer, _) = (signed_in("buyer"), invited("di", :buyer))
+    for i in 0..30 {
+      buyer.send(Server.people.invite("Ann", "{"a".repeat(50)}{i}@example.com", :buyer))
+    }
+
+    tab = buyer.open_tab("/people")
+    tab.resize(360, 740)
+    tab.click("Manage di@example.com")
+    tab.click("Disable")
+    notice = tab.bounding_box(css(".toast"))
+    expect 0.0 <= notice.y and notice.y + notice.height <= tab.bounding_box(css("nav")).y
+    expect not tab.overflows_horizontally(css(".toast"))
+    tab.click("Dismiss")
+    expect tab.count(css(".toast")) == 0
   })
 }
