@@ -40,7 +40,7 @@ test "removing a buyer withdraws every invitation to be one, and says whose" {
     wait(10m)
     expect tab.has_text(
       css(".toast"),
-      "withdrawn: ann (ann@example.com), cy (cy@example.com), and ed (ed@example.com).",
+      "withdrawn: ann@example.com, cy@example.com, and ed@example.com.",
     )
     expect tab.texts(css(".list small"))
       == ["buyer@example.com", "di@example.com", "bo@example.com"]
@@ -155,7 +155,7 @@ test "the buyer is told whose invitations were withdrawn, on a bad network and o
     tab.click(each("Disable", "Make staff"))
     tab.click("Counter")
     wait(45s)
-    expect tab.has_text(css(".toast"), "withdrawn: ann (ann@example.com).")
+    expect tab.has_text(css(".toast"), "withdrawn: ann@example.com.")
   })
 }
 

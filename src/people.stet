@@ -72,14 +72,14 @@ export mutation withdraw(staff: Staff, edit db: State, edit tx: Tx, id: Text) {
   db.names.remove(id)
 }
 
-// This and `set_disabled` return whose invitations were withdrawn by the change.
+// This and `set_disabled` return the addresses whose invitations the change withdrew.
 export mutation set_role(
   staff: Staff,
   edit db: State,
   edit tx: Tx,
   id: Text,
   role: Role,
-) -> List<Invitee> {
+) -> List<Text> {
   is_removal = role is not :buyer and is_joined_buyer(tx, id)
   members.set_role(edit tx, id, role.rank(), members.as_staff(staff), database)
   if is_removal { withdraw_invited_buyers(staff, edit db, edit tx) } else { [] }
@@ -92,7 +92,7 @@ export mutation set_disabled(
   edit tx: Tx,
   id: Text,
   is_disabled: Bool,
-) -> List<Invitee> {
+) -> List<Text> {
   if not is_disabled {
     members.enable(edit tx, id, members.as_staff(staff), database)
     return []
@@ -108,14 +108,10 @@ fn is_joined_buyer(tx: Tx, id: Str) -> Bool {
   tx.members.get(id) is some(member) and roles.is_buyer(member.role) and not member.invited
 }
 
-pub data Invitee { name: Text, email: Text }
-
 // A buyer who is removed could come back by any of these, since they may have sent it, or raised
 // its role, to an address of their own. A disabled one goes too, as it could be enabled later.
-fn withdraw_invited_buyers(staff: Staff, edit db: State, edit tx: Tx) -> List<Invitee> {
+fn withdraw_invited_buyers(staff: Staff, edit db: State, edit tx: Tx) -> List<Text> {
   waiting = tx.members.list().items.filter(member => member.invited and roles.is_buyer(member.role))
-  invitees =
-    waiting.map(member => Invitee { name: account.name_of(db, member.id), email: member.name })
   for member in waiting { withdraw(staff, edit db, edit tx, member.id) }
-  invitees
+  waiting.map(member => member.name)
 }

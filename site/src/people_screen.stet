@@ -5,7 +5,7 @@ import locale
 import widgets/dialog
 import widgets/menus
 import widgets/toasts
-import ../../src/people { Invitee, Person }
+import ../../src/people { Person }
 import ./layout { Field, Shell }
 
 const buyer_warning = "A buyer sees every cost and profit, and can demote or disable you."
@@ -76,9 +76,9 @@ action set_disabled(id: Text, is_disabled: Bool) {
 }
 
 // The notice stays until it's dismissed, since People no longer has these addresses.
-fn tell_of_withdrawn(invitees: [Invitee]) {
-  if invitees.is_empty() { return }
-  whose = locale.list(invitees.map(it => "{it.name} ({it.email})"))
+fn tell_of_withdrawn(addresses: [Text]) {
+  if addresses.is_empty() { return }
+  whose = locale.list(addresses)
   toasts.show(
     "Invitations to be a buyer were withdrawn: {whose}. Invite again anyone who should still join.",
     kind: :warning,
