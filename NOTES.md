@@ -1,7 +1,7 @@
 # Notes
 
 ## Open questions
-None.
+- **Should there be a limit on waiting invitations to be a buyer?** There's none. They're all withdrawn in one change, so a buyer who sent enough by a script couldn't be removed until some were withdrawn singly. With 50,000 a removal takes a second, and with 99,000 it's refused for lack of memory, and changes nothing. The alternative is to refuse more than, say, 100 at a time.
 
 ## Rules that always hold
 Who may see and do what:
