@@ -46,5 +46,5 @@ Figures:
 - Once three visitors have named a price, a typed amount of over three times the highest is questioned before it's saved.
 - The buyer is cautioned while fewer than 5 visitors would buy at the best price, or from 1 to 29 have been asked, even if none was interested. The spreadsheet has no cautions.
 - A buyer stays signed in for 30 days, or until they sign out.
-- When a buyer who has joined is disabled or made staff, the same change withdraws every unaccepted invitation whose role is buyer, whoever sent it. That includes a disabled invitation, and making a disabled buyer staff. Disabling someone who is already disabled withdraws nothing.
+- When a buyer who has joined is disabled or made staff, the same change withdraws every unaccepted invitation whose role is buyer, whoever sent it. An invitation that's disabled goes too. Making a disabled buyer staff also withdraws them, but disabling someone who is already disabled withdraws nothing.
 - The buyer who made that change gets a notice of each address that was withdrawn. It stays until it's dismissed or the page is reloaded.

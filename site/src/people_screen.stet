@@ -104,9 +104,7 @@ view PersonMenu(person: Person) {
     if person.role is :staff {
       <menus.MenuItem on.click={promote()}>"Make buyer…"</menus.MenuItem>
     } else {
-      <menus.MenuItem on.click={make_staff(person.id)}>
-        "Make staff"
-      </menus.MenuItem>
+      <menus.MenuItem on.click={make_staff(person.id)}>"Make staff"</menus.MenuItem>
     }
     <menus.MenuItem on.click={set_disabled(person.id, not person.is_disabled)}>
       if person.is_disabled { "Enable" } else { "Disable" }

@@ -13,7 +13,9 @@ pub type Point = (F64, F64)
 // that, so it's a draft, which tells an empty box from one that holds something else.
 pub data Cursor { hovered: Price? = none, chosen: Draft<Price> = Draft<Price>.blank() }
 
-pub fn Cursor.is_mistyped(self) -> Bool { @chosen.value() is none and not @chosen.text().is_blank() }
+pub fn Cursor.is_mistyped(self) -> Bool {
+  @chosen.value() is none and not @chosen.text().is_blank()
+}
 
 // `usual` stands in for no choice, and never for a mistyped one.
 pub fn Cursor.price(self, usual: Price) -> Price? {
@@ -58,8 +60,12 @@ pub view Plot(
     aria-valuemax={@x.high}
     aria-valuenow={@cents}
     aria-valuetext={amounts.price_or_dash(marked, sample.currency)}
-    on.keydown.left.prevent={move_to(sample.demand.steps.last_where(step => step.price.units < @cents))}
-    on.keydown.right.prevent={move_to(sample.demand.steps.first_where(step => step.price.units > @cents))}
+    on.keydown.left.prevent={move_to(
+      sample.demand.steps.last_where(step => step.price.units < @cents)
+    )}
+    on.keydown.right.prevent={move_to(
+      sample.demand.steps.first_where(step => step.price.units > @cents)
+    )}
     on.pointermove={@cursor.hovered = nearest_step(event)}
     on.pointerleave={@cursor.hovered = none}
     on.click={if nearest_step(event) is some(price) { @cursor.chosen.set(price) }}
