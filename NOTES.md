@@ -1,13 +1,14 @@
 # Notes
 
 ## Open questions
-- **Should there be a limit on waiting invitations to be a buyer?** There's none. They're all withdrawn in one change, so a buyer who sent enough by a script couldn't be removed until some were withdrawn singly. With 50,000 a removal takes a second, and with 99,000 it's refused for lack of memory, and changes nothing. The alternative is to refuse more than, say, 100 at a time.
+- **Should an order that's rounded up onto a break get that break's cost?** Sales keep their fraction, so with 99.6 sales, a unit cost of $10 and a break of 100 at $9.99, the cheapest order is 99.6 at $10. It's shown as 100 at $10.00, with $1,000 up front, though the supplier would charge $999. The alternative is to round sales up before choosing the order, which would change today's profits.
 
 ## Rules that always hold
 Who may see and do what:
 - Someone who isn't signed in sees nothing of the shop. Nobody joins without the buyer's invitation.
 - Staff see every sample, its answers and its staircase, and report answers.
 - The audience is as secret as the costs. Only the buyer sees either, or anything worked out from them: profits, best prices, break-even ranges, and even that every answer is below the unit cost.
+- A sample's quote, which is its minimum order and price breaks, is part of its costs. Staff learn nothing of a quote or an order, not even that a sample has a minimum or breaks.
 - No waiting invitation to be a buyer outlasts the removal of a buyer who had joined.
 - Only the buyer adds, changes or deletes a sample or its costs, or manages people. The buyer can do all that staff can.
 - There may be several buyers, and each sees every cost. There's no other kind of admin, since whoever gives out roles could give themselves the costs.
@@ -22,17 +23,26 @@ Answers:
 Figures:
 - A visitor counts as buying at every price up to and including their answer, so the staircase never rises.
 - Uninterested visitors buy at no price, and stay in the total.
-- Estimated profit is audience × (visitors who would buy ÷ visitors asked) × (price − unit cost) − setup cost.
+- Estimated sales are audience × visitors who would buy ÷ visitors asked.
+- An order pays one unit cost on every item: that of the last break that it reaches, or else the sample's own.
+- The order is at least the sales and at least the minimum, even at a price where nobody would buy. No such order costs less than the one that's chosen, and equal costs favor the smaller.
+- Estimated profit is sales × price − the whole order's cost − setup cost. Sales keep their fraction in this, and so does an order that equals them.
 - No price earns more than the one that's named, not even a price at which nobody would buy. Equal profits favor the lower price.
-- A price is named exactly when somebody would pay the unit cost.
+- A price is named unless every answer is below the quote's lowest unit cost, or selling nothing would do better than every price that sells. A named price can be below the unit cost.
 - A price is in a break-even range exactly when somebody would buy at it and its profit is zero or more. There can be several ranges. They run from low to high, and only a loss splits two.
 
 ## Other rules
-- Prices are compared by their exact profit. A profit is then shown rounded down to the cent, so a loss never looks like breaking even. Sales are shown to the nearest whole item, with a half rounded up.
+- Prices are compared by their exact profit. A profit is then shown rounded down to the cent, so a loss never looks like breaking even. Sales are shown to the nearest whole item, with a half rounded up, and so is an order. "Unsold" is the order as shown less the sales as shown. What's paid up front is the order as shown, at its unit cost, plus the setup cost.
 - A price that loses money isn't called the best. It's shown as the smallest loss.
-- If visitors have named prices and every one is below the unit cost, Profit says so, gives that cost and the highest answer, and says that the sample breaks even at no price. It keeps the staircase and the caution, and has no other figures, profit chart or "Try a price". Compare and the spreadsheet give no price, sales or profit.
+- If visitors have answered with prices and no price is named, every answer is below the sample's own unit cost. Profit says so, gives that cost and the highest answer, and says that the sample breaks even at no price. It keeps the staircase and the caution, and has no other figures, profit chart or "Try a price". Compare and the spreadsheet give no price, sales, order or profit.
 - While "Try a price" holds something that isn't a price, it says so and what a price looks like, and there are no sums, and no reading or mark on either chart. Pointing at a chart still shows that price's, and clicking one puts its price in the box. An empty box shows the best price.
-- A production run is just what would sell, for now. There's no minimum order, unsold stock or tax.
+- A quote may have a minimum order and up to five breaks. Quantities are whole numbers from 1 to 100,000,000, and a break's cost has the limits of any unit cost. Each break needs a larger quantity than the minimum and the break before it, and a lower cost than every unit cost before it.
+- If a break is out of order or half filled in, the form says which and why, keeps what was typed, and saves nothing. A break that's left wholly blank is dropped.
+- Unsold items bring in nothing, and there's no tax.
+- The sums under "Try a price" add up to the profit shown. The margin on all sales is rounded down to the cent, and the unsold stock's cost is rounded whichever way makes them add up.
+- The profit chart takes in the named price and every range. It leaves out the lowest step's prices that are below its order's unit cost, apart from that step's own.
+- On a phone, all the figures of "Price by price" can be read without scrolling sideways.
+- The spreadsheet ends with minimum_order, price_breaks, order, order_unit_cost and unsold. Breaks are written as "250 at 4.00 and 500 at 2.20".
 - An answer of 0 isn't a price. It's refused, and staff are pointed to "No interest".
 - A price is from 0.01 to 100,000, a unit cost from 0 to 100,000, a setup cost from 0 to 10,000,000, and an audience from 1 to 100,000,000.
 - The shop has one currency, which starts as US dollars. The buyer can change it only while no answer is saved, and costs aren't converted. An answer that's on its way when it changes keeps its number, so $10 is saved as £10.
@@ -46,5 +56,6 @@ Figures:
 - Once three visitors have named a price, a typed amount of over three times the highest is questioned before it's saved.
 - The buyer is cautioned while fewer than 5 visitors would buy at the best price, or from 1 to 29 have been asked, even if none was interested. The spreadsheet has no cautions.
 - A buyer stays signed in for 30 days, or until they sign out.
+- There's no limit on waiting invitations, since a buyer is trusted.
 - When a buyer who has joined is disabled or made staff, the same change withdraws every unaccepted invitation whose role is buyer, whoever sent it. An invitation that's disabled goes too. Making a disabled buyer staff also withdraws them, but disabling someone who is already disabled withdraws nothing.
 - The buyer who made that change gets a notice of each address that was withdrawn. It stays until it's dismissed or the page is reloaded.
