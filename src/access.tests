@@ -2,13 +2,14 @@ import calls { Edit }
 import server/access_test { Customer }
 import server/scenarios { anonymous }
 import server/two_worlds
-import ../share/costs { Costs }
+import ../share/costs { Costs, PriceBreak }
 import ./account { joined, signed_in }
 import ./answers { report_all }
 import ./main { play }
 import ./people { invited }
 import ./samples { Details, add_sample, details_for, usual_costs }
 import ./forecasts
+import ./quotes { add_tote, plain_tote, quoted_tote }
 
 // This finds each export by itself, and fails if one lets staff use what's the buyer's, or see or
 // change what's a colleague's and isn't listed here as shared.
@@ -89,8 +90,36 @@ test "neither staff nor a former buyer can tell what the costs were changed to, 
   })
 }
 
-fn costs_edit(was: Costs, now: Costs) -> Edit<Details> {
-  Edit.of(details_for("Mug", was), details_for("Mug", now))
+test "nobody but the buyer can tell that a quote was given, changed or removed" with scenarios {
+  set_time_limit(5m)
+  no_quote = Costs { ..plain_tote, minimum: none }
+  requoted = Costs { ..quoted_tote, minimum: 200, breaks: [PriceBreak { quantity: 340, unit: 5 }] }
+  (was, now) = each((no_quote, quoted_tote), (quoted_tote, requoted), (quoted_tote, no_quote))
+  two_worlds.run(play, worlds => {
+    (buyer, ann, (di, di_id)) = (signed_in("buyer"), joined("ann"), invited("di", :buyer))
+    tote = add_tote(di, was)
+    _ = buyer.send(Server.people.set_role(di_id, :staff))
+
+    saving = Server.samples.update(tote, costs_edit(was, now, name: "Tote"))
+    saving_other =
+      Server.samples.update(tote, costs_edit(was, Costs { ..was, setup: 7 }, name: "Tote"))
+    _ = worlds.secretly_either(
+      owner: buyer,
+      outsiders: [ann, di, anonymous()],
+      () => buyer.post_call(saving),
+      () => buyer.post_call(saving_other),
+    )
+
+    for outsider in [ann, di] {
+      _ = outsider.post_call(Server.samples.update(tote, costs_edit(now, was, name: "Tote")))
+    }
+
+    worlds.also_get(["/", "/compare", "/samples/{tote}?tab=profit", "/samples/{tote}/edit"])
+  })
+}
+
+fn costs_edit(was: Costs, now: Costs, name: Str = "Mug") -> Edit<Details> {
+  Edit.of(details_for(name, was), details_for(name, now))
 }
 
 // This is called for each of two users, on one server. What the test calls staff is our buyer.
@@ -99,6 +128,8 @@ fn set_up_users(name: Str) -> Customer {
   expect signed_out.post("/_calls/sign_out", "").status() == 204
   (leaver, leaver_id) = invited("left-{name}", :buyer)
   report_all(user, add_sample(buyer, "Mug"), [9])
+  tote = add_sample(buyer, "Tote", quoted_tote)
+  _ = buyer.send(Server.samples.update(tote, costs_edit(quoted_tote, quoted_tote, name: "Tote")))
   Customer {
     people: [user],
     staff: [copy buyer],
