@@ -3,7 +3,7 @@
 import ./costs { Costs }
 import ./demand { Demand, Step, steps_are_in_order }
 import ./money { Money, Price }
-import ./profit { exact_profit }
+import ./profit { exact_profit, is_below_every_cost, order_for, scale_of }
 
 // Both ends are in the range.
 pub data PriceRange { low: Price, high: Price } where low <= high
@@ -36,8 +36,8 @@ pub fn ranges(demand: Demand, costs: Costs) -> List<PriceRange> {
     }
   }
 
-  // The buyer is never told that a price below the unit cost breaks even.
-  claim every range in result { range.low >= costs.unit }
+  // The buyer is never told that a price below all of the unit costs breaks even.
+  claim every range in result { not is_below_every_cost(costs, range.low) }
 
   var found = List<PriceRange>()
   for at in 0..demand.steps.size {
@@ -57,7 +57,7 @@ pub fn ranges(demand: Demand, costs: Costs) -> List<PriceRange> {
 // Returns the part of a step that breaks even, which always reaches the step's own price.
 fn range_on_step(demand: Demand, costs: Costs, at: Size) -> PriceRange? {
   require at < demand.steps.size
-  claim if result is some(range) { range.low >= costs.unit }
+  claim if result is some(range) { not is_below_every_cost(costs, range.low) }
   claim every price: Price {
     is_on_step = price <= demand.steps[at].price and (at == 0 or demand.steps[at - 1].price < price)
     (result is some(range) and range.has(price))
@@ -67,21 +67,23 @@ fn range_on_step(demand: Demand, costs: Costs, at: Size) -> PriceRange? {
   proof steps_are_in_order(demand)
   step = demand.steps[at]
   step_start = if at == 0 { 1 } else { demand.steps[at - 1].price.units + 1 }
-  lowest = max(i128(step_start), margin_needed(costs, step.buyers, demand.asked) + costs.unit.units)
+  lowest = max(i128(step_start), price_needed(demand, costs, step.buyers))
   if lowest > step.price.units { return none }
   PriceRange { low: Money.units(Int(lowest)), high: step.price }
 }
 
-// The cents that each sale has to earn to pay for the setup, rounded up.
-fn margin_needed(costs: Costs, buyers: Size, asked: Size) -> i128 {
-  require buyers > 0
-  claim result >= 0
-  claim every margin: Int {
-    (margin >= result) == (costs.audience * buyers * margin >= costs.setup.units * asked)
+// The cents that each sale has to bring in to pay for the order and the setup, rounded up.
+fn price_needed(demand: Demand, costs: Costs, buyers: Size) -> i128 {
+  require 0 < buyers <= demand.asked
+  claim every cents: Int {
+    (cents >= result)
+      == (costs.audience * buyers * cents
+        >= order_for(demand, costs, buyers).cost() + costs.setup.units * scale_of(demand))
   }
 
-  scaled_sales = i128(costs.audience) * buyers
-  (i128(costs.setup.units) * asked + scaled_sales - 1) / scaled_sales
+  sold = i128(costs.audience) * buyers
+  paid = order_for(demand, costs, buyers).cost() + i128(costs.setup.units) * scale_of(demand)
+  (paid + sold - 1) / sold
 }
 
 // Adds a range, or extends the last one if there's no price between them.

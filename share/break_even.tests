@@ -1,4 +1,5 @@
 import ./demand { demand_of }
+import ./orders { with_breaks }
 
 fn written(demand: Demand, costs: Costs) -> List<Text> {
   ranges(demand, costs).map(range => "{range.low} to {range.high}")
@@ -37,6 +38,13 @@ test "selling nothing doesn't count, even with no costs" {
   free = Costs { setup: 0, unit: 0, audience: 100 }
   expect written(demand_of([10], uninterested: 1), free) == ["0.01 to 10.00"]
   expect written(demand_of([], uninterested: each(0, 2)), free).is_empty()
+}
+
+test "a range has to pay for the unsold stock, and a break can take it below the unit cost" {
+  costs = Costs { setup: 500, unit: 2, audience: 100, minimum: 150 }
+  expect written(demand_of([10, 10, 10, 30]), costs) == ["8.00 to 10.00"]
+  vase = with_breaks(Costs { setup: 500, unit: 10, audience: 1_000 }, [(1_000, 4)])
+  expect written(demand_of([5]), vase) == ["4.50 to 5.00"]
 }
 
 test "ranges are in order, with a gap between each two" (prices: List<Price>, costs: Costs) {

@@ -1,80 +1,165 @@
 // Estimates what a production run would earn, if its audience answers as those who were asked did.
-import ./costs { Costs }
+import ./costs { Costs, UnitCost }
 import ./demand { Demand, steps_are_in_order }
 import ./money { Money, Price }
+import ./orders
+import ./orders { Order, Scale }
 
-// The profit in cents, times the number of visitors who were asked. That's a whole number, so the
-// claims compare prices by it without any rounding.
+// Sales are a share of the audience. Times this they're whole, and so are orders and profits.
+pub fn scale_of(demand: Demand) -> Scale {
+  claim result == demand.asked or (demand.asked == 0 and result == 1)
+
+  max(demand.asked, 1)
+}
+
+// The order for a price at which `buyers` of those who were asked would buy.
+pub fn order_for(demand: Demand, costs: Costs, buyers: Size) -> Order {
+  require buyers <= demand.asked
+  claim result == orders.cheapest(costs, scale_of(demand), i128(costs.audience) * buyers)
+
+  orders.cheapest(costs, scale_of(demand), i128(costs.audience) * buyers)
+}
+
+// The profit in cents, times the scale, so that the claims compare prices without any rounding.
 pub spec fn exact_profit(demand: Demand, costs: Costs, price: Price) -> Int {
-  costs.audience * demand.buyers_at(price) * (price.units - costs.unit.units)
-    - costs.setup.units * demand.asked
+  buyers = demand.buyers_at(price)
+  costs.audience * buyers * price.units
+    - order_for(demand, costs, buyers).cost()
+    - costs.setup.units * scale_of(demand)
+}
+
+// The same for selling nothing, which still pays for the minimum.
+spec fn exact_profit_of_nothing(demand: Demand, costs: Costs) -> Int {
+  -order_for(demand, costs, 0).cost() - costs.setup.units * scale_of(demand)
+}
+
+pub spec fn is_below_every_cost(costs: Costs, price: Price) -> Bool {
+  price < costs.unit and costs.breaks.all(it => price < it.unit)
+}
+
+// An order as the buyer is shown it. Only `unsold_cost` keeps the fraction of an item.
+pub data ShownOrder {
+  quantity: Int,
+  unit: UnitCost,
+  unsold: Int,
+  unsold_cost: Money,
+  up_front: Money,
 }
 
 // `buyers` are among those who were asked, and `sales` are to the whole audience.
-pub data Estimate { price: Price, buyers: Size, sales: Int, profit: Money }
+pub data Estimate { price: Price, buyers: Size, sales: Int, order: ShownOrder, profit: Money }
+
+// A half is rounded up.
+spec fn is_nearest(items: Int, parts: Int, scale: Int) -> Bool {
+  -scale < 2 * (items * scale - parts) <= scale
+}
 
 pub fn estimate(demand: Demand, costs: Costs, price: Price) -> Estimate {
+  spec exact = order_for(demand, costs, demand.buyers_at(price))
   claim never panics
   claim result.price == price and result.buyers == demand.buyers_at(price)
 
-  // Sales are the buyers' share of the audience, to the nearest item. A half is rounded up.
-  claim if demand.asked > 0 {
-    excess = result.sales * demand.asked - costs.audience * demand.buyers_at(price)
-    -demand.asked < 2 * excess <= demand.asked
-  }
+  // Sales are the buyers' share of the audience, to the nearest item, and the order is rounded
+  // alike.
+  claim is_nearest(result.sales, costs.audience * demand.buyers_at(price), scale_of(demand))
+  claim is_nearest(result.order.quantity, exact.parts, scale_of(demand))
+  claim result.order.unit == exact.unit
+  claim result.order.unsold == result.order.quantity - result.sales
+  claim result.order.up_front.units == result.order.quantity * exact.unit.units + costs.setup.units
 
-  // Before anyone is asked nothing is expected to sell, and the setup cost is lost.
+  // Before anyone is asked nothing is expected to sell, and all that's paid up front is lost.
   claim if demand.asked == 0 {
-    result.sales == 0 and result.profit.units == -costs.setup.units
+    result.sales == 0 and result.profit.units == -result.order.up_front.units
   }
 
-  // The buyer is never promised more sales than there are people.
+  // The buyer is never promised more sales than there are people, nor told to order too few.
   claim 0 <= result.sales <= costs.audience
+  claim result.order.quantity >= result.sales and result.order.quantity >= (costs.minimum else 0)
 
   // A loss is never shown as breaking even, nor breaking even as a loss.
-  claim if demand.asked > 0 {
-    (result.profit >= 0) == (exact_profit(demand, costs, price) >= 0)
-  }
+  claim (result.profit >= 0) == (exact_profit(demand, costs, price) >= 0)
 
   // The profit is the exact one, rounded down to the cent.
-  claim if demand.asked > 0 {
-    0 <= exact_profit(demand, costs, price) - result.profit.units * demand.asked < demand.asked
-  }
+  claim 0
+    <= exact_profit(demand, costs, price) - result.profit.units * scale_of(demand)
+    < scale_of(demand)
 
-  // Selling at or below the unit cost never looks profitable.
-  claim if price <= costs.unit { result.profit.units <= -costs.setup.units }
+  // The unsold stock's cost is within a cent of the exact one.
+  claim -scale_of(demand)
+    < result.order.unsold_cost.units * scale_of(demand)
+      - (exact.parts - costs.audience * result.buyers) * exact.unit.units
+    < scale_of(demand)
 
-  buyers = demand.buyers_at(price)
-  if buyers == 0 {
-    return Estimate { price, buyers, sales: 0, profit: Money.units(-costs.setup.units) }
-  }
+  // Selling at or below the order's unit cost never looks profitable.
+  claim if price <= result.order.unit { result.profit.units <= -costs.setup.units }
 
-  asked = i128(demand.asked)
-  scaled_sales = i128(costs.audience) * buyers
-  earned = (scaled_sales * (price.units - costs.unit.units)).floor_div(asked)
-
-  // No more can be won or lost than the largest audience times the highest price.
-  spec most = 100_000_000 * 10_000_000
-  prove scaled_sales <= 100_000_000 * asked
-  prove -most * asked <= scaled_sales * (price.units - costs.unit.units) <= most * asked
-  prove -most <= earned <= most
+  (buyers, scale) = (demand.buyers_at(price), scale_of(demand))
+  sold = i128(costs.audience) * buyers
+  order = order_for(demand, costs, buyers)
+  (sales, quantity) = (nearest_items(sold, scale), nearest_items(order.parts, scale))
+  margin = whole_cents(sold * (price.units - order.unit.units), scale)
+  earned = whole_cents(sold * price.units - order.cost(), scale)
   Estimate {
     price,
     buyers,
-    sales: Int((scaled_sales + asked / 2) / asked),
-    profit: Money.units(Int(earned) - costs.setup.units),
+    sales,
+    order: ShownOrder {
+      quantity,
+      unit: order.unit,
+      unsold: quantity - sales,
+      unsold_cost: Money.units(margin - earned),
+      up_front: Money.units(quantity * order.unit.units + costs.setup.units),
+    },
+    profit: Money.units(earned - costs.setup.units),
   }
 }
 
+fn nearest_items(parts: i128, scale: Scale) -> Int {
+  require 0 <= parts <= i128(100_000_000) * scale
+  claim is_nearest(result, parts, scale) and 0 <= result <= 100_000_000
+
+  Int((parts + scale / 2) / scale)
+}
+
+// No more can be won or lost than the largest order times the highest price.
+const most_cents = 100_000_000 * 10_000_000
+
+// Rounds down.
+fn whole_cents(scaled: i128, scale: Scale) -> Int {
+  require -i128(most_cents) * scale <= scaled <= i128(most_cents) * scale
+  claim 0 <= scaled - result * scale < scale and -most_cents <= result <= most_cents
+
+  Int(scaled.floor_div(scale))
+}
+
 pub fn best_price(demand: Demand, costs: Costs) -> Price? {
+  spec is_too_dear = every price: Price {
+    demand.buyers_at(price) == 0 or is_below_every_cost(costs, price)
+  }
+
+  spec is_nothing_better = every price: Price {
+    demand.buyers_at(price) == 0
+      or exact_profit(demand, costs, price) < exact_profit_of_nothing(demand, costs)
+  }
+
   claim never panics
+  claim (result is none) == (is_too_dear or is_nothing_better)
 
-  // A price is named exactly when somebody would pay the unit cost.
-  claim (result is none)
-    == every price: Price { price < costs.unit or demand.buyers_at(price) == 0 }
+  // If no price is named, the buyer is told that nobody would pay the unit cost, and that it breaks
+  // even at no price.
+  claim if result is none {
+    every price: Price {
+      demand.buyers_at(price) == 0
+        or (price < costs.unit and exact_profit(demand, costs, price) < 0)
+    }
+  }
 
-  // The buyer is never told to charge a price that nobody would pay, or to lose money on each sale.
-  claim if result is some(best) { demand.buyers_at(best) > 0 and best >= costs.unit }
+  // The buyer is never told to charge a price that nobody would pay. Unless a minimum has to be
+  // paid for anyway, nor are they told to lose money on each sale.
+  claim if result is some(best) { demand.buyers_at(best) > 0 }
+  claim if result is some(best) and costs.minimum is none {
+    best >= order_for(demand, costs, demand.buyers_at(best)).unit
+  }
 
   // No price earns more, not even one that sells nothing, and equal profits favor the lower price.
   claim if result is some(best) {
@@ -85,12 +170,22 @@ pub fn best_price(demand: Demand, costs: Costs) -> Price? {
   }
 
   proof steps_are_in_order(demand)
-
-  // If every sale would lose money, selling nothing does better than any price.
   highest = try demand.highest_offer()
-  if highest < costs.unit { return none }
+  if highest < (costs.breaks.last()?.unit else costs.unit) { return none }
 
-  // Profit climbs along each step, so only a step's own price can be the best. The audience and the
-  // setup cost are the same at every price, and `max_by` keeps the first of equals.
-  demand.steps.max_by(step => i128(step.buyers) * (step.price.units - costs.unit.units))?.price
+  // The order is the same all along a step, so only the step's own price can be the best. `max_by`
+  // keeps the first of equals.
+  best = try demand.steps.max_by(step => earnings(demand, costs, step.buyers, step.price))
+  if earnings(demand, costs, best.buyers, best.price) < -order_for(demand, costs, 0).cost() {
+    return none
+  }
+
+  best.price
+}
+
+// The exact profit before the setup cost, which is the same at every price.
+fn earnings(demand: Demand, costs: Costs, buyers: Size, price: Price) -> i128 {
+  require buyers <= demand.asked
+
+  i128(costs.audience) * buyers * price.units - order_for(demand, costs, buyers).cost()
 }

@@ -12,7 +12,7 @@ import ./samples
 import ./samples { Sample }
 import ./state { State }
 
-// `best` is none until a visitor would pay the unit cost.
+// `best` is none if no price is named, as when every answer is below all of the unit costs.
 pub data Forecast { sample: Sample, costs: Costs, best: Estimate?, break_even: List<PriceRange> }
 
 // Its figures come from its own sample's answers and costs, by the sums that share/ has claims
