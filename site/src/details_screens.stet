@@ -11,6 +11,7 @@ import ../../src/samples { Details }
 import ../../src/shop
 import ./amounts { MoneyField }
 import ./layout { Field, Shell }
+import ./quote_fields { QuoteFields }
 
 // Both forms say `data-never-store`, since staff may use the same device afterward.
 view NewSampleScreen() at "/samples/new" in Shell {
@@ -26,6 +27,7 @@ view NewSampleScreen() at "/samples/new" in Shell {
       edits={edit @draft}
       key={1}
       on.submit={
+        quote_fields.settle_breaks(edit @draft.costs, @currency)
         id = await Server.samples.add(form)
         router.push("/samples/{id}")
       }
@@ -58,6 +60,7 @@ view EditSampleScreen(id: Text) at "/samples/{id}/edit" in Shell {
     edits={edit @draft}
     key={id}
     on.submit={
+      quote_fields.settle_breaks(edit @draft.costs, @currency)
       await Server.samples.update(id, form)
       router.push("/samples/{id}")
     }
@@ -73,7 +76,10 @@ view EditSampleScreen(id: Text) at "/samples/{id}/edit" in Shell {
 view DetailsFields(edit details: Draft<Details>, currency: Currency) {
   <div class="columns">
     <ProductFields product={edit @details.product}/>
-    <CostFields costs={edit @details.costs} currency={currency}/>
+    <div class="stack">
+      <CostFields costs={edit @details.costs} currency={currency}/>
+      <QuoteFields costs={edit @details.costs} currency={currency}/>
+    </div>
   </div>
 }
 
@@ -116,7 +122,7 @@ view CostFields(edit costs: Draft<Costs>, currency: Currency) {
     />
     <MoneyField
       label="Unit cost"
-      hint="Paid for each one that's made."
+      hint="Paid for each one that's made, below any price break."
       currency={currency}
       value={edit @costs.unit}
       required
