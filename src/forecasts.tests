@@ -30,7 +30,7 @@ fn downloaded_lines(tab: BrowserTab) -> List<Text> {
   text.lines().map(line => Text(line))
 }
 
-pub fn headline(tab: BrowserTab) -> List<Text> { tab.texts(css(".stats dd")) }
+pub fn headline(tab: BrowserTab) -> List<Text> { tab.texts(css(".stats:not(.order) dd")) }
 
 test "the buyer sees the best price, and both ranges that break even" {
   play(() => {
@@ -70,7 +70,8 @@ test "the buyer tries a price between two answers, and sees the sums" {
     tab = profit_tab(buyer, add_mug(buyer))
     tab.type("Try a price", "15")
     expect tab.texts(css(".sums dd")) == [
-      "1 of 5", "125", "about 25", "$15.00", "$2.00", "$13.00", "$325.00", "$500.00", "-$175.00",
+      "1 of 5", "125", "about 25", "25 at $2.00", "0", "$15.00", "$2.00", "$13.00", "$325.00",
+      "$0.00", "$500.00", "-$175.00",
     ]
     expect tab.texts(css(".demand-reading")) == ["At $15.00, 1 of 5 would buy (20%)"]
     expect tab.texts(css(".profit-reading")) == ["At $15.00, it loses $175.00"]
@@ -160,7 +161,7 @@ test "an answer at the unit cost is named, until that cost rises by a cent" {
   })
 }
 
-fn change_costs(buyer: TestClient, id: Str, costs: Costs) {
+pub fn change_costs(buyer: TestClient, id: Str, costs: Costs) {
   saved = buyer.send(Server.samples.details(id))
   _ = buyer.send(Server.samples.update(id, Edit.of(saved, Details { ..saved, costs })))
 }

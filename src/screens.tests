@@ -108,7 +108,7 @@ test "the profit screen draws the smallest and largest amounts" with scenarios, 
     report_all(buyer, vase, [0.01, highest])
     tab = buyer.open_tab("/samples/{vase}?tab=profit")
     drawn = (tab.count(css("polyline")), tab.count(css(".sums dd")), tab.count(css(".below-cost")))
-    expect drawn == if highest < costs.unit { (1, 0, 1) } else { (3, 9, 0) }
+    expect drawn == if highest < costs.unit { (1, 0, 1) } else { (3, 12, 0) }
   })
 }
 

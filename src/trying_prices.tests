@@ -21,7 +21,7 @@ fn messages(tab: BrowserTab) -> List<Text> { tab.texts(css("aside .field-error")
 // The price and the profit in the sums, and then what each chart reads.
 fn answer(tab: BrowserTab) -> List<Text> {
   sums = tab.texts(css(".sums dd"))
-  totals: List<Text> = if sums.is_empty() { [] } else { [sums[3], sums[8]] }
+  totals: List<Text> = if sums.is_empty() { [] } else { [sums[5], sums[11]] }
   totals + tab.texts(css("figcaption strong"))
 }
 

@@ -2,6 +2,7 @@
 import locale
 import ../../share/demand { Offer }
 import ../../share/money { Currency, Money, Price }
+import ../../share/profit { ShownOrder }
 
 pub fn full(amount: Money, currency: Currency) -> Text { locale.money(amount, currency.code) }
 
@@ -25,6 +26,10 @@ pub fn percent(part: Int, whole: Int) -> Text {
 
 pub fn offer_text(offer: Offer, currency: Currency) -> Text {
   if offer is :up_to(most) { full(most, currency) } else { "No interest" }
+}
+
+pub fn order_text(order: ShownOrder, currency: Currency) -> Text {
+  "{order.quantity.with_commas()} at {full(order.unit, currency)}"
 }
 
 // A field for an amount, with the currency's symbol in it.

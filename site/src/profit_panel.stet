@@ -110,6 +110,12 @@ view Headline(forecast: Forecast, best: Estimate) {
       </dd>
     </div>
   </dl>
+  <dl class="stats order">
+    <div><dt>"How many to order"</dt><dd>{best.order.quantity.with_commas()}</dd></div>
+    <div><dt>"Cost of each"</dt><dd>{amounts.full(best.order.unit, @currency)}</dd></div>
+    <div><dt>"Left unsold"</dt><dd>{best.order.unsold.with_commas()}</dd></div>
+    <div><dt>"Paid up front"</dt><dd>{amounts.full(best.order.up_front, @currency)}</dd></div>
+  </dl>
 }
 
 view ProfitCard(forecast: Forecast, price: Price?, edit cursor: Cursor) {
@@ -142,22 +148,27 @@ view Sums(forecast: Forecast, price: Price) {
   live costs = forecast.costs
   live currency = forecast.sample.currency
   live estimate = profit.estimate(forecast.sample.demand, @costs, price)
+  live order = @estimate.order
 
   <dl class="sums">
     <div><dt>"Would buy"</dt><dd>"{@estimate.buyers} of {forecast.sample.demand.asked}"</dd></div>
     <div><dt>"Expected audience"</dt><dd>{@costs.audience.with_commas()}</dd></div>
     <div class="total"><dt>"Sales"</dt><dd>"about {@estimate.sales.with_commas()}"</dd></div>
 
+    <div><dt>"Order"</dt><dd>{amounts.order_text(@order, @currency)}</dd></div>
+    <div class="total"><dt>"Left unsold"</dt><dd>{@order.unsold.with_commas()}</dd></div>
+
     <div><dt>"Price"</dt><dd>{amounts.full(price, @currency)}</dd></div>
-    <div><dt>"Less unit cost"</dt><dd>{amounts.full(@costs.unit, @currency)}</dd></div>
+    <div><dt>"Less unit cost"</dt><dd>{amounts.full(@order.unit, @currency)}</dd></div>
     <div class="total">
-      <dt>"Margin on each"</dt><dd>{amounts.full(price - @costs.unit, @currency)}</dd>
+      <dt>"Margin on each"</dt><dd>{amounts.full(price - @order.unit, @currency)}</dd>
     </div>
 
     <div>
       <dt>"Margin on all sales"</dt>
-      <dd>{amounts.full(@estimate.profit + @costs.setup, @currency)}</dd>
+      <dd>{amounts.full(@estimate.profit + @costs.setup + @order.unsold_cost, @currency)}</dd>
     </div>
+    <div><dt>"Less unsold stock"</dt><dd>{amounts.full(@order.unsold_cost, @currency)}</dd></div>
     <div><dt>"Less setup cost"</dt><dd>{amounts.full(@costs.setup, @currency)}</dd></div>
     <div class="total">
       <dt>"Profit"</dt>

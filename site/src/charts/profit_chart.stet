@@ -8,20 +8,22 @@ import ../amounts
 import ./axis
 import ./plot { Cursor, Curve, Marker, Plot, price_axis }
 
-// Gives the estimates at both ends of each step. The first step is drawn only from the unit cost,
-// since the deep losses below that would squash the rest of the chart.
+// Gives the estimates at both ends of each step. The first step is drawn only from its order's unit
+// cost, since the deep losses below that would squash the rest of the chart. No range begins lower,
+// and the named price is a step's own.
 fn corners(forecast: Forecast) -> List<Estimate> {
   (demand, costs) = (forecast.sample.demand, forecast.costs)
   var estimates = List<Estimate>()
   for at, step in demand.steps {
+    edge = profit.estimate(demand, costs, step.price)
     start = if at == 0 {
-      costs.unit.units.clamp(1, step.price.units)
+      edge.order.unit.units.clamp(1, step.price.units)
     } else {
       demand.steps[at - 1].price.units + 1
     }
 
     estimates.push(profit.estimate(demand, costs, Money.units(start)))
-    estimates.push(profit.estimate(demand, costs, step.price))
+    estimates.push(edge)
   }
 
   estimates
