@@ -24,7 +24,7 @@ pub fn profit_tab(user: TestClient, id: Str) -> BrowserTab {
   user.open_tab("/samples/{id}?tab=profit")
 }
 
-fn downloaded_lines(tab: BrowserTab) -> List<Text> {
+pub fn downloaded_lines(tab: BrowserTab) -> List<Text> {
   tab.click("Download")
   text = tab.downloads()[0].text().replace("\u{feff}", "").replace(`"`, "")
   text.lines().map(line => Text(line))
@@ -39,8 +39,10 @@ test "the buyer sees the best price, and both ranges that break even" {
     tab.click(role(:tab, "Profit"))
     expect tab.is_visible("Best price")
     expect headline(tab) == ["$10.00", "$300.00", "100", "$7.00–$10.00, $22.00–$30.00"]
-    expect tab.texts(css("td"))
-      == ["Best $10.00", "4 of 5", "100", "$300.00", "$30.00", "1 of 5", "25", "$200.00"]
+    expect tab.texts(css("td")) == [
+      "Best $10.00", "4 of 5", "100", "100 at $2.00", "$300.00", "$30.00", "1 of 5", "25",
+      "25 at $2.00", "$200.00",
+    ]
   })
 }
 
@@ -131,8 +133,8 @@ test "no price is named while every answer is below the unit cost" {
     expect tab.is_visible("Staircase of demand") and tab.is_visible("Edit the costs")
 
     tab.click("Compare")
-    expect tab.texts(css("td")) == [name, "On", "{asked}", "–", "–", "–", "At no price"]
-    expect downloaded_lines(tab)[1] == "Vase,USD,500.00,10.00,1000,{asked},,,,"
+    expect tab.texts(css("td")) == [name, "On", "{asked}", "–", "–", "–", "–", "At no price"]
+    expect downloaded_lines(tab)[1] == "Vase,USD,500.00,10.00,1000,{asked},,,,,,,,,"
   })
 }
 
@@ -209,11 +211,11 @@ test "the comparison puts the most profitable first, and is refused to staff" {
     report_all(buyer, tote, [9])
     buyer.send(Server.samples.set_on_counter(tote, false))
 
-    rows = buyer.open_tab("/compare").texts(css("td")).chunks(7).map(cells => cells.join(" | "))
+    rows = buyer.open_tab("/compare").texts(css("td")).chunks(8).map(cells => cells.join(" | "))
     expect rows == [
-      "Mug Needs more answers | On | 5 | $10.00 | 100 | $300.00 | $7.00–$10.00, $22.00–$30.00",
-      "Tote Needs more answers | Off | 1 | $9.00 | 100 | -$300.00 | At no price",
-      "Vase | On | 0 | – | – | – | –",
+      "Mug Needs more answers | On | 5 | $10.00 | 100 | 100 at $2.00 | $300.00 | $7.00–$10.00, $22.00–$30.00",
+      "Tote Needs more answers | Off | 1 | $9.00 | 100 | 100 at $5.00 | -$300.00 | At no price",
+      "Vase | On | 0 | – | – | – | – | –",
     ]
     expect joined("ann").open_tab("/compare").is_visible("That's only for the shop's buyer.")
   })
@@ -225,7 +227,7 @@ test "searching the comparison finds a sample by the words that its row shows" {
     _ = add_mug(buyer, setup: 900)
     _ = add_sample(buyer, "Vase")
     tab = buyer.open_tab("/compare")
-    tab.type("Search", each("$10.00", "-$100.00", "Needs more answers"))
+    tab.type("Search", each("$10.00", "100 at $2.00", "-$100.00", "Needs more answers"))
     wait(1s)
     expect tab.texts(css(".row-link")) == ["Mug"]
   })
@@ -238,11 +240,11 @@ test "a sample isn't written off with no caution because its first visitor had n
     report_all(buyer, vase, [], uninterested: 1)
     tab = buyer.open_tab("/compare")
     expect tab.texts(css("td"))
-      == ["Vase Needs more answers", "On", "1", "–", "–", "–", "At no price"]
+      == ["Vase Needs more answers", "On", "1", "–", "–", "–", "–", "At no price"]
 
     report_all(buyer, vase, [], uninterested: 29)
     tab.reload()
-    expect tab.texts(css("td")) == ["Vase", "On", "30", "–", "–", "–", "At no price"]
+    expect tab.texts(css("td")) == ["Vase", "On", "30", "–", "–", "–", "–", "At no price"]
   })
 }
 
@@ -251,8 +253,8 @@ test "the buyer downloads the comparison as a spreadsheet" {
     buyer = signed_in("buyer")
     _ = add_mug(buyer)
     expect downloaded_lines(buyer.open_tab("/compare")) == [
-      "sample,currency,setup_cost,unit_cost,audience,asked,price,sales,profit,breaks_even",
-      "Mug,USD,500.00,2.00,125,5,10.00,100,300.00,7.00 to 10.00 and 22.00 to 30.00",
+      "sample,currency,setup_cost,unit_cost,audience,asked,price,sales,profit,breaks_even,minimum_order,price_breaks,order,order_unit_cost,unsold",
+      "Mug,USD,500.00,2.00,125,5,10.00,100,300.00,7.00 to 10.00 and 22.00 to 30.00,,,100,2.00,0",
     ]
   })
 }

@@ -5,7 +5,7 @@ import server/scenarios { TestClient }
 import ../share/costs { Costs, PriceBreak, Quantity, UnitCost }
 import ./account { signed_in }
 import ./answers { report_all }
-import ./forecasts { add_mug, change_costs, headline, profit_tab }
+import ./forecasts { add_mug, change_costs, downloaded_lines, headline, profit_tab }
 import ./main { play }
 import ./quotes { add_tote, plain_tote, quoted_tote }
 import ./samples { add_sample }
@@ -181,5 +181,51 @@ test "the largest loss is exact" {
     expect order(tab) == ["100,000,000", "$100,000.00", "99,999,999", "$10,000,010,000,000.00"]
     expect sums_at(tab, "0.01")
       .ends_with("| -$99,999.99 | $9,999,999,900,000.00 | $10,000,000.00 | -$10,000,009,999,999.99")
+  })
+}
+
+test "Compare and the spreadsheet give the order, unless no price is named" {
+  play(() => {
+    buyer = signed_in("buyer")
+    _ = add_vase(buyer, with_break(Costs { ..vase_costs, minimum: 10 }, 3_000, 4))
+    _ = add_tote(buyer, quoted_tote)
+    tab = buyer.open_tab("/compare")
+    expect tab.texts(css("td")).chunks(8).map(cells => cells[3..].join(" | "))
+      == ["$9.00 | 300 | 500 at $2.20 | $1,500.00 | $4.00–$16.00", "– | – | – | – | At no price"]
+    expect downloaded_lines(tab)[1..] == [
+      "Tote,USD,100.00,6.00,400,4,9.00,300,1500.00,4.00 to 16.00,50,250 at 4.00 and 500 at 2.20,500,2.20,200",
+      "Vase,USD,500.00,10.00,1000,1,,,,,10,3000 at 4.00,,,",
+    ]
+  })
+}
+
+test "every figure of Price by price can be read without scrolling sideways" {
+  set_time_limit(2m)
+  play(() => {
+    buyer = signed_in("buyer")
+    (id, rows) = if each(true, false) {
+      (
+        add_tote(buyer, quoted_tote),
+        "Best $9.00 | 3 of 4 | 300 | 500 at $2.20 | $1,500.00 | $16.00 | 1 of 4 | 100 | 100 at $6.00 | $900.00",
+      )
+    } else {
+      (
+        add_largest_loss(buyer),
+        "$100,000.00 | 1 of 1 | 1 | 100,000,000 at $100,000.00 | -$10,000,009,900,000.00",
+      )
+    }
+
+    tab = profit_tab(buyer, id)
+    tab.resize(360, 740)
+    expect not tab.overflows_horizontally(css("html"))
+    for width in [360, 414, 600, 820, 1_280] {
+      tab.resize(width, 740)
+      expect tab.texts(css("td")).join(" | ") == rows
+      expect not tab.overflows_horizontally(css("main"))
+      card = tab.bounding_box(css(".card:has(table)"))
+      for figure in tab.bounding_boxes(css("td, td > span")) {
+        expect card.x <= figure.x and figure.x + figure.width <= card.x + card.width
+      }
+    }
   })
 }

@@ -10,7 +10,7 @@ import ./layout { Shell }
 import ./spreadsheet
 import ./verdict
 
-// The table sorts by `price` and `profit`, and draws and searches their texts.
+// The table sorts by `price`, `order` and `profit`, and draws and searches their texts.
 data ForecastRow {
   id: Text,
   name: Text,
@@ -19,6 +19,8 @@ data ForecastRow {
   price: Price?,
   price_text: Text,
   sales: Int?,
+  order: Int?,
+  order_text: Text,
   profit: Money?,
   profit_text: Text,
   break_even: Text,
@@ -37,6 +39,8 @@ fn ForecastRow.new(forecast: Forecast) -> ForecastRow {
     price: best?.price,
     price_text: amounts.price_or_dash(best?.price, sample.currency),
     sales: best?.sales,
+    order: best?.order.quantity,
+    order_text: best.map(it => amounts.order_text(it.order, sample.currency)) else "–",
     profit: best?.profit,
     profit_text: best.map(it => amounts.full(it.profit, sample.currency)) else "–",
     break_even: if sample.demand.asked == 0 {
@@ -57,6 +61,7 @@ view CompareScreen() at "/compare" in Shell {
     data_table.column("asked", "Asked"),
     data_table.column("price", "Price", also_shows: ["price_text"]),
     data_table.column("sales", "Sales"),
+    data_table.column("order", "Order", also_shows: ["order_text"]),
     data_table.column("profit", "Profit", also_shows: ["profit_text"]),
     data_table.column("break_even", "Breaks even", sortable: false, cell_class: "wrap"),
   ]
@@ -87,6 +92,7 @@ view ForecastCell(row: ForecastRow, field: Str) {
     "asked" => "{row.asked.with_commas()}"
     "price" => "{row.price_text}"
     "sales" => if row.sales is some(sales) { "{sales.with_commas()}" } else { "–" }
+    "order" => "{row.order_text}"
     "profit" => if row.profit is some(profit) {
       <strong class={amounts.tone(profit)}>{row.profit_text}</strong>
     } else {

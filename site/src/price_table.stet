@@ -6,7 +6,8 @@ import ../../share/profit
 import ../../src/forecasts { Forecast }
 import ./amounts
 
-data PriceRow { price: Money, buyers: Int, sales: Int, profit: Money }
+// The table sorts by `order`, and draws its text.
+data PriceRow { price: Money, buyers: Int, sales: Int, order: Int, order_text: Text, profit: Money }
 
 PriceRow is fields.Fields
 
@@ -17,6 +18,8 @@ fn rows_of(forecast: Forecast) -> List<PriceRow> {
       price: step.price,
       buyers: step.buyers,
       sales: estimate.sales,
+      order: estimate.order.quantity,
+      order_text: amounts.order_text(estimate.order, forecast.sample.currency),
       profit: estimate.profit,
     }
   })
@@ -29,11 +32,12 @@ pub view PriceTable(forecast: Forecast) {
     data_table.column("price", "Price"),
     data_table.column("buyers", "Would buy"),
     data_table.column("sales", "Sales"),
+    data_table.column("order", "Order", cell_class: "wrap"),
     data_table.column("profit", "Profit"),
   ]
   live table = data_table.table(rows_of(forecast), row => row.price.text(), @columns)
 
-  <data_table.Table table={@table} label="Price by price" cards={false}>
+  <data_table.Table table={@table} label="Price by price">
     view cell(row, field) {
       match field {
         "price" => {
@@ -44,6 +48,7 @@ pub view PriceTable(forecast: Forecast) {
         }
         "buyers" => "{row.buyers} of {@asked}"
         "sales" => "{row.sales.with_commas()}"
+        "order" => "{row.order_text}"
         else => <span class={amounts.tone(row.profit)}>{amounts.full(row.profit, @currency)}</span>
       }
     }

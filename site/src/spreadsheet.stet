@@ -14,6 +14,11 @@ data Line {
   sales: Int?,
   profit: Money?,
   breaks_even: Text,
+  minimum_order: Int?,
+  price_breaks: Text,
+  order: Int?,
+  order_unit_cost: Money?,
+  unsold: Int?,
 }
 
 Line is csv.Csv
@@ -31,6 +36,11 @@ fn Line.new(forecast: Forecast) -> Line {
     sales: best?.sales,
     profit: best?.profit,
     breaks_even: break_even.map(range => "{range.low} to {range.high}").join(" and "),
+    minimum_order: costs.minimum,
+    price_breaks: costs.breaks.map(it => "{it.quantity} at {it.unit}").join(" and "),
+    order: best?.order.quantity,
+    order_unit_cost: best?.order.unit,
+    unsold: best?.order.unsold,
   }
 }
 
