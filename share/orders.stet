@@ -1,6 +1,6 @@
 // Chooses how many to order from a supplier's quote. Estimated sales have a fraction, so quantities
 // here are counted in parts, `scale` of which make one item.
-import ./costs { Costs, PriceBreak, UnitCost }
+import ./costs { Costs, UnitCost }
 
 pub type Scale = Size where it >= 1
 pub type Parts = i128 where 0 <= it <= 100_000_000 * (1 << 56)
@@ -11,8 +11,12 @@ pub data Order { parts: Parts, unit: UnitCost }
 pub fn Order.cost(self) -> i128 { @parts * @unit.units }
 
 // What the quote charges for each item of an order, in cents.
-pub spec fn quoted_unit(unit: UnitCost, breaks: [PriceBreak], scale: Int, parts: Int) -> Int {
-  breaks.last_where(it => parts >= it.quantity * scale)?.unit.units else unit.units
+spec fn quoted_unit(costs: Costs, scale: Int, parts: Int) -> Int {
+  costs.breaks.last_where(it => parts >= it.quantity * scale)?.unit.units else costs.unit.units
+}
+
+spec fn quoted_cost(costs: Costs, scale: Int, parts: Int) -> Int {
+  parts * quoted_unit(costs, scale, parts)
 }
 
 pub fn cheapest(costs: Costs, scale: Scale, sales: Parts) -> Order {
@@ -20,12 +24,12 @@ pub fn cheapest(costs: Costs, scale: Scale, sales: Parts) -> Order {
 
   // It covers the sales and the minimum, and pays what the quote says.
   claim result.parts >= sales and result.parts >= (costs.minimum else 0) * scale
-  claim result.unit.units == quoted_unit(costs.unit, costs.breaks, scale, result.parts)
+  claim result.unit.units == quoted_unit(costs, scale, result.parts)
 
   // No other such order costs less, and equal costs favor the smaller.
-  claim every other: Int {
+  claim every other: i128 {
     if other >= sales and other >= (costs.minimum else 0) * scale {
-      extra = other * quoted_unit(costs.unit, costs.breaks, scale, other) - result.cost()
+      extra = quoted_cost(costs, scale, other) - result.cost()
       if other < result.parts { extra > 0 } else { extra >= 0 }
     }
   }
@@ -41,4 +45,21 @@ pub fn cheapest(costs: Costs, scale: Scale, sales: Parts) -> Order {
   }
 
   best
+}
+
+// ## For the proof
+
+// Either the order for no sales is enough, or the sales can be had for the unit cost at most.
+pub proof fn sales_cost_at_most_unit(costs: Costs, scale: Scale, sales: Parts) {
+  claim cheapest(costs, scale, sales).cost()
+    <= cheapest(costs, scale, 0).cost() + sales * costs.unit.units
+
+  (order, idle) = (cheapest(costs, scale, sales), cheapest(costs, scale, 0))
+  if sales <= idle.parts {
+    prove quoted_cost(costs, scale, idle.parts) == idle.cost()
+    prove quoted_cost(costs, scale, idle.parts) >= order.cost()
+  } else {
+    prove max(sales, (costs.minimum else 0) * scale) == sales
+    prove order.cost() <= sales * costs.unit.units
+  }
 }

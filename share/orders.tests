@@ -1,4 +1,4 @@
-import ./costs { Quantity }
+import ./costs { PriceBreak, Quantity }
 import ./money { Money }
 
 // Builds costs with these breaks, each of which is a quantity and a unit cost.

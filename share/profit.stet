@@ -1,6 +1,6 @@
 // Estimates what a production run would earn, if its audience answers as those who were asked did.
 import ./costs { Costs, UnitCost }
-import ./demand { Demand, steps_are_in_order }
+import ./demand { Demand, Step, steps_are_in_order }
 import ./money { Money, Price }
 import ./orders
 import ./orders { Order, Scale }
@@ -169,18 +169,44 @@ pub fn best_price(demand: Demand, costs: Costs) -> Price? {
     }
   }
 
-  proof steps_are_in_order(demand)
   highest = try demand.highest_offer()
-  if highest < (costs.breaks.last()?.unit else costs.unit) { return none }
+  if highest < (costs.breaks.last()?.unit else costs.unit) {
+    prove every price: Price { price > highest or exact_profit(demand, costs, price) < 0 } by {
+      below_cost_loses(demand, costs, price)
+    }
 
-  // The order is the same all along a step, so only the step's own price can be the best. `max_by`
-  // keeps the first of equals.
-  best = try demand.steps.max_by(step => earnings(demand, costs, step.buyers, step.price))
+    return none
+  }
+
+  best = try best_step(demand, costs)
+  proof unit_cost_beats_nothing(demand, costs, highest)
   if earnings(demand, costs, best.buyers, best.price) < -order_for(demand, costs, 0).cost() {
     return none
   }
 
+  proof sales_pay_their_cost(demand, costs, best.price)
   best.price
+}
+
+// Finds the price that does best among those that sell.
+fn best_step(demand: Demand, costs: Costs) -> Step? {
+  claim (result is none) == demand.steps.is_empty()
+  claim if result is some(best) {
+    best.buyers == demand.buyers_at(best.price) and 0 < best.buyers <= demand.asked
+  }
+
+  claim if result is some(best) {
+    every other: Price {
+      lead = exact_profit(demand, costs, best.price) - exact_profit(demand, costs, other)
+      demand.buyers_at(other) == 0 or if other < best.price { lead > 0 } else { lead >= 0 }
+    }
+  }
+
+  proof steps_are_in_order(demand)
+
+  // The order is the same all along a step, so only the step's own price can be the best. `max_by`
+  // keeps the first of equals.
+  demand.steps.max_by(step => earnings(demand, costs, step.buyers, step.price))
 }
 
 // The exact profit before the setup cost, which is the same at every price.
@@ -188,4 +214,33 @@ fn earnings(demand: Demand, costs: Costs, buyers: Size, price: Price) -> i128 {
   require buyers <= demand.asked
 
   i128(costs.audience) * buyers * price.units - order_for(demand, costs, buyers).cost()
+}
+
+// ## For the proof
+
+proof fn below_cost_loses(demand: Demand, costs: Costs, price: Price) {
+  claim if demand.buyers_at(price) > 0 and is_below_every_cost(costs, price) {
+    exact_profit(demand, costs, price) < 0
+  }
+}
+
+proof fn unit_cost_beats_nothing(demand: Demand, costs: Costs, price: Price) {
+  claim if price >= costs.unit {
+    exact_profit(demand, costs, price) >= exact_profit_of_nothing(demand, costs)
+  }
+
+  orders.sales_cost_at_most_unit(
+    costs,
+    scale_of(demand),
+    i128(costs.audience) * demand.buyers_at(price),
+  )
+}
+
+// With no minimum, selling nothing costs only the setup.
+proof fn sales_pay_their_cost(demand: Demand, costs: Costs, price: Price) {
+  require demand.buyers_at(price) > 0
+  require exact_profit(demand, costs, price) >= exact_profit_of_nothing(demand, costs)
+  claim if costs.minimum is none {
+    price >= order_for(demand, costs, demand.buyers_at(price)).unit
+  }
 }

@@ -1,5 +1,6 @@
 // Proves that staff learn nothing of the costs. Nothing calls this code. Each proof makes a call in
-// two shops that differ only in their costs, which include the quotes, and compares what comes of it.
+// two shops that differ only in their costs, which include the quotes, and compares what comes of
+// it.
 import calls { Edit, Seen }
 import server/backend { Tx, User }
 import server/private_rows { Private }

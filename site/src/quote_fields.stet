@@ -48,11 +48,7 @@ view BreakFields(number: Int, edit row: Draft<PriceBreak>, currency: Currency, o
       autocomplete="off"
       value={edit @row.quantity}
     />
-    <MoneyField
-      label="Break {number} cost"
-      currency={currency}
-      value={edit @row.unit}
-    />
+    <MoneyField label="Break {number} cost" currency={currency} value={edit @row.unit}/>
 
     // The next break moves up into this one's place, where a double click would remove it too.
     <button
@@ -82,13 +78,17 @@ pub fn settle_breaks(edit costs: Draft<Costs>, currency: Currency) {
     quantity = row.quantity.value()
       else fail calls.invalid("{name} needs a quantity, as a whole number from 1 to 100,000,000.")
     if quantity_before is some(before) and quantity <= before {
-      fail calls.invalid("{name} needs a larger quantity than {quantity_name} of {before.with_commas()}.")
+      fail calls.invalid(
+        "{name} needs a larger quantity than {quantity_name} of {before.with_commas()}."
+      )
     }
 
     unit = row.unit.value()
       else fail calls.invalid("{name} needs a cost from 0 to 100,000, with up to two decimals.")
     if unit_before is some(before) and unit >= before {
-      fail calls.invalid("{name} needs a lower cost than {unit_name} of {amounts.full(before, currency)}.")
+      fail calls.invalid(
+        "{name} needs a lower cost than {unit_name} of {amounts.full(before, currency)}."
+      )
     }
 
     (quantity_before, unit_before) = (quantity, unit)
