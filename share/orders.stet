@@ -53,13 +53,4 @@ pub fn cheapest(costs: Costs, scale: Scale, sales: Parts) -> Order {
 pub proof fn sales_cost_at_most_unit(costs: Costs, scale: Scale, sales: Parts) {
   claim cheapest(costs, scale, sales).cost()
     <= cheapest(costs, scale, 0).cost() + sales * costs.unit.units
-
-  (order, idle) = (cheapest(costs, scale, sales), cheapest(costs, scale, 0))
-  if sales <= idle.parts {
-    prove quoted_cost(costs, scale, idle.parts) == idle.cost()
-    prove quoted_cost(costs, scale, idle.parts) >= order.cost()
-  } else {
-    prove max(sales, (costs.minimum else 0) * scale) == sales
-    prove order.cost() <= sales * costs.unit.units
-  }
 }
