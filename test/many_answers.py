@@ -1,7 +1,8 @@
 #!/usr/bin/env python3
 """Reports 5,000 answers to the built server, far more than a shop gathers about one sample. It then
-restarts the server, and compares its forecast with one that's found by trying every price. It
-also sends the longest staircase that fits in a request, to see that it's read quickly."""
+restarts the server, and compares its forecast with one that's found by trying every price, with
+no quote and with a full one. It also sends the longest staircase and the longest list of breaks
+that fit in a request, to see that they're read quickly."""
 import contextlib
 import http.cookiejar
 import json
@@ -19,6 +20,7 @@ from fractions import Fraction
 
 EMAIL, PASSWORD = "buyer@example.com", "a-long-test-password"
 SETUP, UNIT, AUDIENCE = 300_000, 450, 1_000  # The costs are in cents.
+MINIMUM, BREAKS = 150, [(200, 430), (300, 400), (420, 310), (600, 290), (5_000, 50)]
 
 ORIGIN = os.environ["URL"]
 browser = urllib.request.build_opener(
@@ -59,9 +61,30 @@ def cents(amount):
     return int(Decimal(amount) * 100)
 
 
-def profit_at(price, answers):
+def outcome_at(price, answers, minimum, breaks):
+    """Returns the profit and the order. Within one unit cost, a larger order never costs less."""
     buyers = sum(answer is not None and price <= answer for answer in answers)
-    return AUDIENCE * Fraction(buyers, len(answers)) * (price - UNIT) - SETUP
+    sales = AUDIENCE * Fraction(buyers, len(answers))
+    cost, order = min(
+        (quantity * min([UNIT] + [unit for start, unit in breaks if quantity >= start]), quantity)
+        for quantity in [sales, minimum] + [start for start, _ in breaks]
+        if quantity >= sales and quantity >= minimum
+    )
+    return sales * price - cost - SETUP, order
+
+
+def check_forecast(forecast, answers, minimum=0, breaks=()):
+    # The last of these prices is one at which nobody would buy.
+    prices = range(1, max(filter(None, answers)) + 2)
+    profits = {price: outcome_at(price, answers, minimum, breaks)[0] for price in prices}
+    best = max(profits, key=lambda price: (profits[price], -price))
+    _, order = outcome_at(best, answers, minimum, breaks)
+    in_ranges = [p for r in forecast["break_even"] for p in range(cents(r["low"]), cents(r["high"]) + 1)]
+    assert forecast["sample"]["demand"]["asked"] == len(answers)
+    assert cents(forecast["best"]["price"]) == best
+    assert cents(forecast["best"]["profit"]) == profits[best] // 1
+    assert forecast["best"]["order"]["quantity"] == (order + Fraction(1, 2)) // 1
+    assert in_ranges and in_ranges == [price for price in profits if profits[price] >= 0]
 
 
 def seconds_to_refuse(seen, reason):
@@ -89,27 +112,40 @@ def check_longest_staircase(sample):
     assert in_order < 4 * out_of_order, f"{in_order:.2f} s, against {out_of_order:.2f} s"
 
 
+def check_longest_quote(details):
+    """Comparing each pair of these would take minutes, so they have to be counted first."""
+    size = 55_000
+    breaks = [{"quantity": at + 1, "unit": size - at} for at in range(size)]
+    try:
+        call("samples/add", new=details | {"costs": details["costs"] | {"unit": 100_000, "breaks": breaks}})
+    except urllib.error.HTTPError as refusal:
+        assert "at most five" in refusal.read().decode()
+    else:
+        raise AssertionError("the quote was accepted")
+
+
 def main():
     rng = random.Random(1)
     answers = [None if rng.random() < 0.3 else rng.randint(1, 3_000) for _ in range(5_000)]
     costs = {"setup": SETUP / 100, "unit": UNIT / 100, "audience": AUDIENCE}
+    quote = {"minimum": MINIMUM, "breaks": [{"quantity": start, "unit": unit / 100} for start, unit in BREAKS]}
+    plain = {"product": {"name": "Mug"}, "costs": costs}
 
     with tempfile.TemporaryDirectory() as data:
         with server(data), ThreadPoolExecutor(4) as tills:
-            mug = call("samples/add", new={"product": {"name": "Mug"}, "costs": costs})
+            mug = call("samples/add", new=plain)
             list(tills.map(lambda answer: report(mug, answer), answers))
         with server(data):
             forecast = call("forecasts/one", id=mug)
             check_longest_staircase(forecast["sample"])
+            check_longest_quote(plain)
+            call("samples/update", id=mug, change={"was": plain, "now": plain | {"costs": costs | quote}})
+        with server(data):
+            quoted_forecast = call("forecasts/one", id=mug)
 
-    # The last of these prices is one at which nobody would buy.
-    profits = {price: profit_at(price, answers) for price in range(1, max(filter(None, answers)) + 2)}
-    best = max(profits, key=lambda price: (profits[price], -price))
-    in_ranges = [p for r in forecast["break_even"] for p in range(cents(r["low"]), cents(r["high"]) + 1)]
-    assert forecast["sample"]["demand"]["asked"] == len(answers)
-    assert cents(forecast["best"]["price"]) == best
-    assert cents(forecast["best"]["profit"]) == profits[best] // 1
-    assert in_ranges and in_ranges == [price for price in profits if profits[price] >= 0]
+    check_forecast(forecast, answers)
+    check_forecast(quoted_forecast, answers, MINIMUM, BREAKS)
+    assert quoted_forecast["best"]["order"]["unsold"] > 0
 
 
 main()
