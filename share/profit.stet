@@ -84,6 +84,13 @@ pub fn estimate(demand: Demand, costs: Costs, price: Price) -> Estimate {
     <= exact_profit(demand, costs, price) - result.profit.units * scale_of(demand)
     < scale_of(demand)
 
+  // With no quote, just what sells is ordered, and each sale earns the price less the unit cost.
+  claim if costs.minimum is none and costs.breaks.is_empty() {
+    margins = costs.audience * result.buyers * (price.units - costs.unit.units)
+    result.order.unsold == 0
+      and exact_profit(demand, costs, price) == margins - costs.setup.units * scale_of(demand)
+  }
+
   // The unsold stock's cost is within a cent of the exact one.
   claim -scale_of(demand)
     < result.order.unsold_cost.units * scale_of(demand)
