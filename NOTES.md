@@ -1,7 +1,7 @@
 # Notes
 
 ## Open questions
-- **Should an order that's rounded up onto a break get that break's cost?** Sales keep their fraction, so with 99.6 sales, a unit cost of $10 and a break of 100 at $9.99, the cheapest order is 99.6 at $10. It's shown as 100 at $10.00, with $1,000 up front, though the supplier would charge $999. The alternative is to round sales up before choosing the order, which would change today's profits.
+- **May staff's "Needs more answers" depend on the costs?** From 30 visitors on, Compare's badge says that fewer than 5 would buy at the best price. That's worked out from the costs, which staff may learn nothing of. So the buyer's counter follows Compare, and staff's judges each sample as though it cost nothing. They can differ either way. With 26 answers of $10 and 4 of $30, a unit cost of $8 makes $30 the best price, and only the buyer has the badge. With 3 answers of $5 and 27 of no interest, a unit cost of $8 names no price, and only staff have it. The alternative is to give staff the buyer's badge, from which they could narrow down the unit cost by reporting and undoing answers.
 
 ## Rules that always hold
 Who may see and do what:
@@ -26,12 +26,21 @@ Figures:
 - Estimated sales are audience × visitors who would buy ÷ visitors asked.
 - An order pays one unit cost on every item: that of the last break that it reaches, or else the sample's own.
 - The order is at least the sales and at least the minimum, even at a price where nobody would buy. No such order costs less than the one that's chosen, and equal costs favor the smaller.
+- An order that's rounded up onto a break keeps the cost that it had before rounding. With 99.6 sales, a unit cost of $10 and a break of 100 at $9.99, it's shown as 100 at $10.00.
 - Estimated profit is sales × price − the whole order's cost − setup cost. Sales keep their fraction in this, and so does an order that equals them.
 - No price earns more than the one that's named, not even a price at which nobody would buy. Equal profits favor the lower price.
 - A price is named unless every answer is below the quote's lowest unit cost, or selling nothing would do better than every price that sells. A named price can be below the unit cost.
 - A price is in a break-even range exactly when somebody would buy at it and its profit is zero or more. There can be several ranges. They run from low to high, and only a loss splits two.
 
+The counter screen:
+- A sample on the counter always has the badge "Needs more answers" while fewer than 30 visitors have been asked, and one that's off the counter never has it.
+- Every sample has exactly one card, and no card without the badge comes before one with it.
+- The badges and the order that staff see depend on no costs.
+
 ## Other rules
+- From 30 visitors on, a sample on the counter has the badge for the buyer exactly when it has it on Compare. For staff, it has it when it would on Compare if the sample cost nothing, which is when fewer than 5 would buy at the price that brings in the most.
+- Cards with the badge and those without each stay newest first. The badge and the order are as up to date as the card's count of visitors asked.
+- The top bar, with all of the navigation and Sign out, fits at every width from 360 up.
 - Prices are compared by their exact profit. A profit is then shown rounded down to the cent, so a loss never looks like breaking even. Sales are shown to the nearest whole item, with a half rounded up, and so is an order. "Unsold" is the order as shown less the sales as shown. What's paid up front is the order as shown, at its unit cost, plus the setup cost.
 - A price that loses money isn't called the best. It's shown as the smallest loss.
 - If visitors have answered with prices and no price is named, every answer is below the sample's own unit cost. Profit says so, gives that cost and the highest answer, and says that the sample breaks even at no price. It keeps the staircase and the caution, and has no other figures, profit chart or "Try a price". Compare and the spreadsheet give no price, sales, order or profit.
