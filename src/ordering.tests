@@ -116,6 +116,20 @@ test "sales keep their fraction, and the sums still add up to the cent" {
   })
 }
 
+test "an order that's rounded up onto a break keeps the cost that it had" {
+  play(() => {
+    (buyer, costs) = (signed_in("buyer"), Costs { setup: 0, unit: 10, audience: 498 })
+    pin = add_sample(buyer, "Pin", with_break(costs, 100, 9.99))
+    report_all(buyer, pin, [20], uninterested: 4)
+    tab = profit_tab(buyer, pin)
+    expect headline(tab)[..3] == ["$20.00", "$996.00", "100"]
+    expect order(tab) == ["100", "$10.00", "0", "$1,000.00"]
+
+    tab.click("Compare")
+    expect tab.texts(css("td"))[5..7] == ["100 at $10.00", "$996.00"]
+  })
+}
+
 const vase_costs = Costs { setup: 500, unit: 10, audience: 1_000 }
 
 fn add_vase(buyer: TestClient, costs: Costs) -> Text {
