@@ -1,5 +1,6 @@
 // Puts a forecast into words.
 import ../../share/break_even { PriceRange }
+import ../../share/doubts
 import ../../share/money { Currency }
 import ../../src/forecasts { Forecast }
 import ./amounts
@@ -14,9 +15,6 @@ fn range_text(range: PriceRange, currency: Currency) -> Text {
   if range.low == range.high { low } else { "{low}–{high}" }
 }
 
-const enough_answers = 30
-const enough_buyers = 5
-
 // Returns a reason not to trust a forecast yet, if there is one.
 pub fn caution(forecast: Forecast) -> Text? {
   // Whatever a few visitors have said, the buyer isn't left to take it for the audience's verdict.
@@ -29,11 +27,10 @@ pub fn caution(forecast: Forecast) -> Text? {
   }
 
   asked = forecast.sample.demand.asked
-  if forecast.best?.buyers is some(buyers) and buyers < enough_buyers {
-    "This price rests on just {buyers.with_noun("visitor", "visitors")}, so one more answer could move it a long way."
-  } else if 1 <= asked < enough_answers {
-    "Only {asked.with_noun("visitor has", "visitors have")} been asked. Aim for {enough_answers} or more before you order."
-  } else {
-    none
+  match try doubts.about(asked, forecast.best?.buyers) {
+    :few_buyers(buyers) =>
+      "This price rests on just {buyers.with_noun("visitor", "visitors")}, so one more answer could move it a long way."
+    :few_asked =>
+      "Only {asked.with_noun("visitor has", "visitors have")} been asked. Aim for {doubts.enough_answers} or more before you order."
   }
 }
