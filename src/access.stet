@@ -47,6 +47,11 @@ pub fn costs(db: State, _buyer: Buyer, sample_id: Str) -> Costs {
     else panic("set_costs gives every row that owner")
 }
 
+// For a reply that staff get too. Theirs then has to do without the costs.
+pub fn costs_if_buyer(db: State, user: User, sample_id: Str) -> Costs? {
+  if roles.is_buyer(user.role) { costs(db, as_buyer(user), sample_id) } else { none }
+}
+
 pub fn set_costs(edit db: State, _buyer: Buyer, sample_id: Str, new_costs: Costs) {
   db.costs.put(sample_id, Private(costs_owner, Costing { costs: new_costs }))
 }

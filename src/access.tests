@@ -3,6 +3,7 @@ import server/access_test { Customer }
 import server/scenarios { anonymous }
 import server/two_worlds
 import ../share/costs { Costs, PriceBreak }
+import ../share/money { Price }
 import ./account { joined, signed_in }
 import ./answers { report_all }
 import ./main { play }
@@ -10,6 +11,7 @@ import ./people { invited }
 import ./samples { Details, add_sample, details_for, usual_costs }
 import ./forecasts
 import ./quotes { add_tote, plain_tote, quoted_tote }
+import ./cards
 
 // This finds each export by itself, and fails if one lets staff use what's the buyer's, or see or
 // change what's a colleague's and isn't listed here as shared.
@@ -20,6 +22,7 @@ test "each route keeps users apart" with scenarios {
     :shared("/_calls/reset/*"),
     :shared("/_calls/answers/list"),
     :shared("/_calls/answers/report"),
+    :shared("/_calls/cards/list"),
     :shared("/_calls/samples/list"),
     :shared("/_calls/samples/one"),
     :shared("/_calls/shop/currency"),
@@ -115,6 +118,33 @@ test "nobody but the buyer can tell that a quote was given, changed or removed" 
     }
 
     worlds.also_get(["/", "/compare", "/samples/{tote}?tab=profit", "/samples/{tote}/edit"])
+  })
+}
+
+test "the counter doesn't tell staff or a former buyer how many would buy at the best price"
+    with scenarios {
+  set_time_limit(5m)
+
+  // The best price is $10 at a unit cost of $4. At $8 it's $30, which only 4 would pay, and at $40
+  // there's none.
+  (was, now) = (Costs { ..usual_costs, unit: 8 }, each(usual_costs, dear))
+  two_worlds.run(play, worlds => {
+    (buyer, ann, (di, di_id)) = (signed_in("buyer"), joined("ann"), invited("di", :buyer))
+    mug = add_sample(di, "Mug", was)
+    _ = add_sample(di, "Tote")
+    report_all(ann, mug, List.filled(26, Price(10)) + List.filled(4, Price(30)))
+    expect di.send(Server.cards.list()).all(card => card.needs_answers)
+    _ = buyer.send(Server.people.set_role(di_id, :staff))
+
+    _ = worlds.secretly_either(
+      owner: buyer,
+      outsiders: [ann, di, anonymous()],
+      () => buyer.post_call(Server.samples.update(mug, costs_edit(was, was))),
+      () => buyer.post_call(Server.samples.update(mug, costs_edit(was, now))),
+    )
+
+    for outsider in [ann, di] { _ = outsider.send(Server.cards.list()) }
+    worlds.also_get(["/"])
   })
 }
 

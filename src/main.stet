@@ -13,6 +13,7 @@ import server/members
 import server/private_rows
 import server/saved_state
 import ./access
+import ./cards
 import ./forecasts
 import ./people
 import ./privacy  // so that its claims are proved
@@ -25,7 +26,7 @@ claim never uses private_rows.read_as except [access.costs]
 
 // Only the exports that privacy.stet has proofs about can reach it. Being the buyer isn't enough,
 // since a call about people could then copy a cost into a name that staff see.
-claim never uses access.costs except [forecasts.add_routes, samples.add_routes]
+claim never uses access.costs except [cards.add_routes, forecasts.add_routes, samples.add_routes]
 
 // Removing a buyer has to withdraw the invitations to be one, so no other call may do it. An
 // invitation sets the role only of someone who hasn't joined.

@@ -11,6 +11,7 @@ import ../share/money { Currency }
 import ../share/product { Product }
 import ./account
 import ./answers
+import ./cards
 import ./forecasts
 import ./samples
 import ./samples { Details, Sample }
@@ -40,6 +41,7 @@ fn outcome<T, E>(call: fn() -> T fails E) -> Outcome<T, E> {
 pub type Query =
   | my_name
   | list_answers(sample_id: Text)
+  | list_cards
   | list_forecasts
   | one_forecast(id: Text)
   | list_samples
@@ -61,6 +63,7 @@ pub fn staff_read_the_same(
   match query {
     :my_name => reads_agree(db, other, it => account.my_name(user, it))
     :list_answers(id) => reads_agree(db, other, it => answers.list(user, it, id))
+    :list_cards => reads_agree(db, other, it => cards.list(user, it))
     :list_forecasts => reads_agree(db, other, it => forecasts.list(user, it))
     :one_forecast(id) => reads_agree(db, other, it => forecasts.one(user, it, id))
     :list_samples => reads_agree(db, other, it => samples.list(user, it))
