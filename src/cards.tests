@@ -1,8 +1,11 @@
-import server/scenarios { TestClient, anonymous }
+import test_tabs { BrowserTab, css }
+import server/scenarios { TestClient, anonymous, becomes_true }
 import ../share/money { Price }
 import ./account { joined, signed_in }
 import ./answers { report_all }
+import ./forecasts { change_costs }
 import ./main { play }
+import ./people { invited }
 import ./samples { add_sample }
 
 with scenarios
@@ -28,5 +31,113 @@ test "cards that need answers come first, each group is newest first, and a stra
     ]
     expect sent_to(ann) == expected and sent_to(buyer) == expected
     expect anonymous().send(Server.cards.list()) fails e and e.kind is :signed_out
+  })
+}
+
+// The cards' names in order, with a star for the badge, as in "Tote* Mug | Vase". Those after the
+// bar are off the counter.
+fn counter(tab: BrowserTab) -> Text {
+  (on, off) = (starred(tab, "main > ul > li", "h3"), starred(tab, "section li", "h3"))
+  on.join(" ") + if off.is_empty() { "" } else { " | {off.join(" ")}" }
+}
+
+// The same for Compare's rows, by name.
+fn compared(buyer: TestClient) -> Text {
+  starred(buyer.open_tab("/compare"), "tbody tr", ".row-link").sorted().join(" ")
+}
+
+fn starred(tab: BrowserTab, rows: Str, name: Str) -> List<Text> {
+  badged = tab.texts(css("{rows}:has(.badge) {name}"))
+  expect tab.texts(css("{rows} .badge")) == badged.map(_ => Text("Needs more answers"))
+  tab.texts(css("{rows} {name}")).map(it => if badged.has(it) { "{it}*" } else { it })
+}
+
+// These tabs are never reloaded.
+fn come_to_show(tabs: [BrowserTab], cards: Str) -> Bool {
+  becomes_true(15s, () => tabs.all(tab => counter(tab) == cards))
+}
+
+const small_run = Costs { setup: 500, unit: 2, audience: 125 }
+
+test "the badges and the order follow answers as they're reported, undone and removed"
+    with test_tabs {
+  set_time_limit(2m)
+  play(() => {
+    (buyer, ann) = (signed_in("buyer"), joined("ann"))
+    tabs = [buyer.open_tab("/"), ann.open_tab("/")]
+    mug = add_sample(buyer, "Mug", small_run)
+    tote = add_sample(buyer, "Tote", small_run)
+    vase = add_sample(buyer, "Vase", small_run)
+    expect come_to_show(tabs, "Vase* Tote* Mug*") and compared(buyer) == "Mug Tote Vase"
+
+    report_all(ann, vase, times(29, 10))
+    expect becomes_true(15s, () => tabs.all(tab => tab.is_visible("29 visitors asked")))
+    expect tabs.all(tab => counter(tab) == "Vase* Tote* Mug*")
+    till = ann.open_tab("/samples/{vase}")
+    till.click("$10")
+    expect come_to_show(tabs, "Tote* Mug* Vase")
+    till.click("Undo")
+    expect come_to_show(tabs, "Vase* Tote* Mug*")
+    report_all(ann, vase, [10])
+    expect come_to_show(tabs, "Tote* Mug* Vase")
+
+    report_all(ann, tote, [], uninterested: 29)
+    expect becomes_true(15s, () => tabs.all(tab => tab.is_visible("29 visitors asked")))
+    expect tabs.all(tab => counter(tab) == "Tote* Mug* Vase")
+    report_all(ann, tote, [], uninterested: 1)
+    expect come_to_show(tabs, "Mug* Vase Tote") and compared(buyer) == "Mug Tote Vase"
+
+    report_all(ann, mug, times(20, 10) + times(5, 30), uninterested: 4)
+    no_interest = ann.send(Server.answers.report(mug, :no_interest))
+    expect come_to_show(tabs, "Vase Tote Mug")
+    buyer.send(Server.answers.remove(mug, no_interest))
+    expect come_to_show(tabs, "Mug* Vase Tote") and compared(buyer) == "Mug* Tote Vase"
+
+    buyer.send(Server.samples.set_on_counter(mug, false))
+    expect come_to_show(tabs, "Vase Tote | Mug") and compared(buyer) == "Mug* Tote Vase"
+    buyer.send(Server.samples.set_on_counter(mug, true))
+    expect come_to_show(tabs, "Mug* Vase Tote")
+  })
+}
+
+test "from 30 visitors on, the buyer's badge is Compare's, and staff's ignores the costs"
+    with test_tabs {
+  (prices, for_staff, at_2, at_8) = each(
+    // At a unit cost of $8, the best price moves up to $30.
+    (times(26, 10) + times(4, 30), "Mug", "Mug", "Mug*"),
+    (times(25, 10) + times(5, 30), "Mug", "Mug", "Mug"),
+
+    // At $8, no price is named.
+    (times(4, 5), "Mug*", "Mug*", "Mug"),
+    (times(5, 5), "Mug", "Mug", "Mug"),
+
+    // One answer outweighs the rest at any cost.
+    (times(29, 3) + times(1, 100), "Mug*", "Mug*", "Mug*"),
+  )
+
+  play(() => {
+    (buyer, ann) = (signed_in("buyer"), joined("ann"))
+    mug = add_sample(buyer, "Mug", small_run)
+    report_all(ann, mug, prices, uninterested: 30 - prices.size)
+    tab = buyer.open_tab("/")
+    expect counter(tab) == at_2 and compared(buyer) == at_2
+    expect counter(ann.open_tab("/")) == for_staff
+
+    change_costs(buyer, mug, Costs { ..small_run, unit: 8 })
+    expect come_to_show([tab], at_8) and compared(buyer) == at_8
+    expect counter(ann.open_tab("/")) == for_staff
+  })
+}
+
+test "a buyer who is made staff gets staff's badges, even on a screen that's open" with test_tabs {
+  play(() => {
+    (buyer, (deputy, deputy_id)) = (signed_in("buyer"), invited("di", :buyer))
+    mug = add_sample(buyer, "Mug", Costs { ..small_run, unit: 8 })
+    _ = add_sample(buyer, "Tote")
+    report_all(buyer, mug, times(26, 10) + times(4, 30))
+    tab = deputy.open_tab("/")
+    expect counter(tab) == "Tote* Mug*"
+    _ = buyer.send(Server.people.set_role(deputy_id, :staff))
+    expect becomes_true(1m, () => counter(tab) == "Tote* Mug")
   })
 }

@@ -48,7 +48,7 @@ fn ForecastRow.new(forecast: Forecast) -> ForecastRow {
     } else {
       verdict.break_even_ranges(forecast).join(", ")
     },
-    caution: if verdict.caution(forecast) is not none { "Needs more answers" } else { none },
+    caution: if verdict.caution(forecast) is not none { verdict.needs_more_answers } else { none },
   }
 }
 

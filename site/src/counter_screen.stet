@@ -1,17 +1,19 @@
 // The first screen, which has a card for each sample.
 import icons { Icon }
 import ../../src/account
+import ../../src/cards { Card }
 import ../../src/samples { Sample }
 import ./amounts
 import ./charts/staircase { SmallStaircase }
 import ./layout { Shell }
 import ./sample_picture { SamplePicture }
+import ./verdict
 
 view CounterScreen() at "/" in Shell {
-  live all_samples = await Server.samples.list()
+  live all_cards = await Server.cards.list()
   live is_buyer = await Server.account.is_buyer()
-  live on_counter = @all_samples.filter(sample => sample.is_on_counter)
-  live put_away = @all_samples.filter(sample => not sample.is_on_counter)
+  live on_counter = @all_cards.filter(card => card.sample.is_on_counter)
+  live put_away = @all_cards.filter(card => not card.sample.is_on_counter)
 
   <header>
     <hgroup>
@@ -29,26 +31,29 @@ view CounterScreen() at "/" in Shell {
       <p>"Once the buyer adds a sample, staff can report what visitors would pay for it."</p>
     </div>
   } else {
-    <SampleCards samples={@on_counter}/>
+    <SampleCards cards={@on_counter}/>
   }
   if not @put_away.is_empty() {
-    <section><h2>"Off the counter"</h2><SampleCards samples={@put_away}/></section>
+    <section><h2>"Off the counter"</h2><SampleCards cards={@put_away}/></section>
   }
 }
 
-view SampleCards(samples: [Sample]) {
+view SampleCards(cards: [Card]) {
   <ul class="sample-cards">
-    for sample in samples { <SampleCard sample={sample}/> }
+    for card in cards key card.sample.id {
+      <SampleCard sample={card.sample} needs_answers={card.needs_answers}/>
+    }
   </ul>
 }
 
-view SampleCard(sample: Sample) {
+view SampleCard(sample: Sample, needs_answers: Bool) {
   <li class="card sample-card">
     <div class="heading">
       <SamplePicture sample={sample}/>
       <div>
         <h3><a href="/samples/{sample.id}">{sample.product.name}</a></h3>
         <p class="muted">"{sample.demand.asked.with_noun("visitor", "visitors")} asked"</p>
+        if needs_answers { <span class="badge warning">{verdict.needs_more_answers}</span> }
       </div>
     </div>
     <div class="stack">

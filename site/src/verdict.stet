@@ -15,6 +15,9 @@ fn range_text(range: PriceRange, currency: Currency) -> Text {
   if range.low == range.high { low } else { "{low}–{high}" }
 }
 
+// The badge on Compare and on the counter.
+pub const needs_more_answers = "Needs more answers"
+
 // Returns a reason not to trust a forecast yet, if there is one.
 pub fn caution(forecast: Forecast) -> Text? {
   // Whatever a few visitors have said, the buyer isn't left to take it for the audience's verdict.
