@@ -40,7 +40,7 @@ The counter screen:
 ## Other rules
 - From 30 visitors on, a sample on the counter has the badge for the buyer exactly when it has it on Compare. For staff, it has it when it would on Compare if the sample cost nothing, which is when fewer than 5 would buy at the price that brings in the most.
 - Cards with the badge and those without each stay newest first. The badge and the order are as up to date as the card's count of visitors asked.
-- The top bar, with all of the navigation and Sign out, fits at every width from 360 up.
+- The top bar, with all of the navigation and Sign out, fits at every width from 360 up. A name that's too long for it is cut short, and on a tablet the buyer's links have no icons.
 - Prices are compared by their exact profit. A profit is then shown rounded down to the cent, so a loss never looks like breaking even. Sales are shown to the nearest whole item, with a half rounded up, and so is an order. "Unsold" is the order as shown less the sales as shown. What's paid up front is the order as shown, at its unit cost, plus the setup cost.
 - A price that loses money isn't called the best. It's shown as the smallest loss.
 - If visitors have answered with prices and no price is named, every answer is below the sample's own unit cost. Profit says so, gives that cost and the highest answer, and says that the sample breaks even at no price. It keeps the staircase and the caution, and has no other figures, profit chart or "Try a price". Compare and the spreadsheet give no price, sales, order or profit.

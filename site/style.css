@@ -7,6 +7,27 @@
 
 .brand { font-family: var(--font-heading); font-size: 1.15rem; white-space: nowrap }
 
+/* The navigation and Sign out are always whole. The person's name gets what room is left, and if the
+   device's fonts leave none, the app's name is cut short too. */
+.shell > header > .brand { flex: 0 1 auto; min-width: 0 }
+.shell > header > nav { flex: none }
+.shell > header > .session { flex: 1; flex-wrap: nowrap; justify-content: end }
+.session > span { flex: 1; flex-wrap: nowrap; justify-content: end; min-width: 2.25rem; contain: inline-size }
+.session :is(button, .avatar) { flex: none }
+.brand > span, .user-name { overflow: hidden; text-overflow: ellipsis; white-space: nowrap }
+
+/* On a touch screen that's 360 wide, the usual gap would cut the app's name. */
+@media (width <= 48rem) {
+  .shell > header { gap: 0.5rem }
+}
+
+/* A tablet has room for the buyer's four links only as words. */
+@media (48rem < width <= 60rem) {
+  .shell > .crowded { gap: 0.5rem; padding-inline: 1rem }
+  .crowded nav a { padding-inline: 0.5rem }
+  .crowded nav svg { display: none }
+}
+
 .lobby { max-width: 28rem; padding-top: 10vh }
 .lobby hgroup { text-align: center }
 .lobby hgroup svg { display: block; width: 8rem; margin: 0 auto 1.25rem; fill: var(--selected); stroke: var(--chart-1); stroke-width: 2; stroke-linejoin: round }

@@ -46,11 +46,13 @@ pub view Shell(children: view()) in Layout {
   task warn_of_unsaved { lasting_notices.show_those_left() }
 
   <div class="shell">
-    <header>
-      <a class="brand" href="/"><Icon name={icons.landmark}/>"What Visitors Would Pay"</a>
+    <header class.crowded={@is_buyer}>
+      <a class="brand" href="/">
+        <Icon name={icons.landmark}/><span>"What Visitors Would Pay"</span>
+      </a>
       <Navigation is_buyer={@is_buyer}/>
-      <div class="row">
-        <span class="row wide-only"><Avatar name={@name}/>{@name}</span>
+      <div class="row session">
+        <span class="row wide-only"><Avatar name={@name}/><span class="user-name">{@name}</span></span>
         <button class="ghost small" on.click={Server.sign_out("/")}>"Sign out"</button>
       </div>
     </header>
