@@ -54,3 +54,9 @@ pub proof fn sales_cost_at_most_unit(costs: Costs, scale: Scale, sales: Parts) {
   claim cheapest(costs, scale, sales).cost()
     <= cheapest(costs, scale, 0).cost() + sales * costs.unit.units
 }
+
+// An order that covers more sales covers fewer too.
+pub proof fn more_sales_cost_no_less(costs: Costs, scale: Scale, fewer: Parts, more: Parts) {
+  require fewer <= more
+  claim cheapest(costs, scale, fewer).cost() <= cheapest(costs, scale, more).cost()
+}

@@ -251,3 +251,31 @@ proof fn sales_pay_their_cost(demand: Demand, costs: Costs, price: Price) {
     price >= order_for(demand, costs, demand.buyers_at(price)).unit
   }
 }
+
+// A price with more buyers than the one that brings in the most has less coming in and no less to
+// pay, so no costs can make it the best.
+pub proof fn costs_add_no_buyers(demand: Demand, free: Costs, costs: Costs) {
+  require free.unit == 0 and free.breaks.is_empty()
+  claim if best_price(demand, free) is some(if_free) and best_price(demand, costs) is some(best) {
+    demand.buyers_at(best) <= demand.buyers_at(if_free)
+  }
+
+  if best_price(demand, free) is some(if_free) and best_price(demand, costs) is some(best) {
+    (fewer, more) = (demand.buyers_at(if_free), demand.buyers_at(best))
+    if fewer < more {
+      steps_are_in_order(demand)
+      prove best < if_free
+      prove exact_profit(demand, free, best) < exact_profit(demand, free, if_free)
+      prove free.audience * more * best.units < free.audience * fewer * if_free.units
+      prove more * best.units < fewer * if_free.units
+      prove costs.audience * more * best.units < costs.audience * fewer * if_free.units
+      orders.more_sales_cost_no_less(
+        costs,
+        scale_of(demand),
+        i128(costs.audience) * fewer,
+        i128(costs.audience) * more,
+      )
+      prove exact_profit(demand, costs, best) < exact_profit(demand, costs, if_free)
+    }
+  }
+}

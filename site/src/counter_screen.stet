@@ -53,7 +53,9 @@ view SampleCard(sample: Sample, needs_answers: Bool) {
       <div>
         <h3><a href="/samples/{sample.id}">{sample.product.name}</a></h3>
         <p class="muted">"{sample.demand.asked.with_noun("visitor", "visitors")} asked"</p>
-        if needs_answers { <span class="badge warning">{verdict.needs_more_answers}</span> }
+        if needs_answers {
+          <span class="badge warning">{verdict.needs_more_answers}</span>
+        }
       </div>
     </div>
     <div class="stack">

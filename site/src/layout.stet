@@ -52,7 +52,9 @@ pub view Shell(children: view()) in Layout {
       </a>
       <Navigation is_buyer={@is_buyer}/>
       <div class="row session">
-        <span class="row wide-only"><Avatar name={@name}/><span class="user-name">{@name}</span></span>
+        <span class="row wide-only">
+          <Avatar name={@name}/><span class="user-name">{@name}</span>
+        </span>
         <button class="ghost small" on.click={Server.sign_out("/")}>"Sign out"</button>
       </div>
     </header>

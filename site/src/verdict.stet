@@ -31,9 +31,7 @@ pub fn caution(forecast: Forecast) -> Text? {
 
   asked = forecast.sample.demand.asked
   match try doubts.about(asked, forecast.best?.buyers) {
-    :few_buyers(buyers) =>
-      "This price rests on just {buyers.with_noun("visitor", "visitors")}, so one more answer could move it a long way."
-    :few_asked =>
-      "Only {asked.with_noun("visitor has", "visitors have")} been asked. Aim for {doubts.enough_answers} or more before you order."
+    :few_buyers(buyers) => "This price rests on just {buyers.with_noun("visitor", "visitors")}, so one more answer could move it a long way."
+    :few_asked => "Only {asked.with_noun("visitor has", "visitors have")} been asked. Aim for {doubts.enough_answers} or more before you order."
   }
 }
