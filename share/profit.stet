@@ -264,10 +264,8 @@ pub proof fn costs_add_no_buyers(demand: Demand, free: Costs, costs: Costs) {
     (fewer, more) = (demand.buyers_at(if_free), demand.buyers_at(best))
     if fewer < more {
       steps_are_in_order(demand)
-      prove best < if_free
       prove exact_profit(demand, free, best) < exact_profit(demand, free, if_free)
       prove free.audience * more * best.units < free.audience * fewer * if_free.units
-      prove more * best.units < fewer * if_free.units
       prove costs.audience * more * best.units < costs.audience * fewer * if_free.units
       orders.more_sales_cost_no_less(
         costs,
@@ -275,7 +273,6 @@ pub proof fn costs_add_no_buyers(demand: Demand, free: Costs, costs: Costs) {
         i128(costs.audience) * fewer,
         i128(costs.audience) * more,
       )
-      prove exact_profit(demand, costs, best) < exact_profit(demand, costs, if_free)
     }
   }
 }
