@@ -1,8 +1,9 @@
 #!/usr/bin/env python3
 """Reports 5,000 answers to the built server, far more than a shop gathers about one sample. It then
 restarts the server, and compares its forecast with one that's found by trying every price, with
-no quote and with a full one. It also sends the longest staircase and the longest list of breaks
-that fit in a request, to see that they're read quickly."""
+no quote and with a full one. It reads the counter's cards with 500 more samples. It also sends the
+longest staircase and the longest list of breaks that fit in a request, to see that they're read
+quickly."""
 import contextlib
 import http.cookiejar
 import json
@@ -87,6 +88,15 @@ def check_forecast(forecast, answers, minimum=0, breaks=()):
     assert in_ranges and in_ranges == [price for price in profits if profits[price] >= 0]
 
 
+def check_cards(plain, busy_sample):
+    """The newest sample has enough answers too, so the unasked go before both."""
+    added = [call("samples/add", new=plain) for _ in range(500)]
+    for _ in range(30):
+        report(added[-1], 1_000)
+    cards = [(card["sample"]["id"], card["needs_answers"]) for card in call("cards/list")]
+    assert cards == [(it, True) for it in reversed(added[:-1])] + [(added[-1], False), (busy_sample, False)]
+
+
 def seconds_to_refuse(seen, reason):
     """Returns the least time of several tries, since the machine may be busy."""
     times = []
@@ -142,6 +152,7 @@ def main():
             call("samples/update", id=mug, change={"was": plain, "now": plain | {"costs": costs | quote}})
         with server(data):
             quoted_forecast = call("forecasts/one", id=mug)
+            check_cards(plain, mug)
 
     check_forecast(forecast, answers)
     check_forecast(quoted_forecast, answers, MINIMUM, BREAKS)
