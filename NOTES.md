@@ -38,7 +38,7 @@ The counter screen:
 - The badges and the order that staff see depend on no costs.
 
 ## Other rules
-- From 30 visitors on, a sample on the counter has the badge for the buyer exactly when it has it on Compare. For staff, it has it when it would on Compare if the sample cost nothing, which is when fewer than 5 would buy at the price that brings in the most.
+- From 30 visitors on, a sample on the counter has the badge for the buyer exactly when it has it on Compare. For staff, it has it when it would on Compare if the sample cost nothing, which is when 1 to 4 visitors would buy at the price that brings in the most.
 - Cards with the badge and those without each stay newest first. The badge and the order are as up to date as the card's count of visitors asked.
 - The top bar, with all of the navigation and Sign out, fits at every width from 360 up. A name that's too long for it is cut short, and on a tablet the buyer's links have no icons.
 - Prices are compared by their exact profit. A profit is then shown rounded down to the cent, so a loss never looks like breaking even. Sales are shown to the nearest whole item, with a half rounded up, and so is an order. "Unsold" is the order as shown less the sales as shown. What's paid up front is the order as shown, at its unit cost, plus the setup cost.
