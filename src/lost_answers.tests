@@ -1,7 +1,8 @@
 // Scenes of answers that weren't counted, whose notices staff may have had no chance to read.
-import test_tabs { BrowserTab, css, open_blank_tab }
-import server/scenarios { wait }
+import test_tabs { BoundingBox, BrowserTab, css, open_blank_tab, open_tab }
+import server/scenarios { becomes_true, wait }
 import ./account { joined, sign_in_by_form, signed_in }
+import ./answers { report_all }
 import ./counter { offers }
 import ./main { play }
 import ./samples { add_sample }
@@ -30,7 +31,7 @@ test "answers that are lost in a hidden tab are named on the next page, until th
     next = open_blank_tab("ann")
     next.set_network(:ok)
     next.visit("/")
-    expect named(next) == ["$5.00 for Mug", "$8.00 for Mug", "$10.00 for Mug"]
+    expect named(next).sorted() == ["$10.00 for Mug", "$5.00 for Mug", "$8.00 for Mug"]
     expect offers(buyer, mug).is_empty()
 
     wait(15s)
@@ -66,7 +67,7 @@ test "answers that are lost with the session are named, however she comes to sig
     }
 
     sign_in_by_form(tab, "ann", "a-password")
-    expect named(tab) == three_answers and offers(buyer, mug).is_empty()
+    expect named(tab).sorted() == three_answers and offers(buyer, mug).is_empty()
   })
 }
 
@@ -80,6 +81,171 @@ test "a colleague who signs in first isn't shown them, and they wait for her" {
 
     tab.click("Sign out")
     sign_in_by_form(tab, "ann", "a-password")
-    expect named(tab) == three_answers
+    expect named(tab).sorted() == three_answers
+  })
+}
+
+// Where the notice is for a while. The times are in threes, so that their sum is never close to 10.
+type Sight = in_plain_view | in_a_hidden_tab | at_a_question | at_the_sign_in_dialog
+type Spell { sight: Sight, threes: Threes }
+type Threes = Int where 1 <= it <= 4
+type Spells = List<Spell> where it.size <= 3
+
+type Ending = reload | close_the_tab | dismiss_it | sign_out_slowly
+
+// The page finds out when it's next shown.
+fn end_session(tab: BrowserTab, name: Str) {
+  tab.hide()
+  signed_in(name).send(Server.account.change_password("a-password", "a-password"))
+  tab.show()
+  expect becomes_true(1s, () => tab.is_visible("Your session has ended."))
+}
+
+fn spend(tab: BrowserTab, sight: Sight, time: Duration) {
+  match sight {
+    :in_plain_view => wait(time)
+    :in_a_hidden_tab => {
+      tab.hide()
+      wait(time)
+      tab.show()
+    }
+    :at_a_question => {
+      tab.type("Another amount", "1250")
+      tab.click("Record")
+      wait(time)
+      tab.click("Correct it")
+      tab.type("Another amount", "")
+    }
+    :at_the_sign_in_dialog => {
+      end_session(tab, "ann")
+      wait(time)
+      sign_in_by_form(tab, "ann", "a-password")
+    }
+  }
+}
+
+test "the next page has a notice exactly if it wasn't dismissed, nor in plain view for 10 seconds" (
+  is_undo: Bool,
+  spells: Spells,
+  ending: Ending,
+) {
+  set_time_limit(3m)
+  play(() => {
+    (buyer, _) = (signed_in("buyer"), joined("ann"))
+    mug = add_sample(buyer, "Mug")
+    report_all(buyer, mug, [8, 10, 12])
+    var tab = open_tab("/samples/{mug}")
+    sign_in_by_form(tab, "ann", "a-password")
+
+    if is_undo { tab.click("$5") }
+    tab.set_network(:offline)
+    tab.click(if is_undo { "Undo" } else { "$5" })
+    notice =
+      css(".toast", showing: "{if is_undo { "Still" } else { "Not" }} counted: $5.00 for Mug")
+    tab.hide()
+    wait(1m)
+    tab.set_network(:ok)
+    tab.show()
+
+    var time_in_view = 0s
+    for spell in spells {
+      spend(tab, spell.sight, 3s * spell.threes)
+      if spell.sight is :in_plain_view { time_in_view += 3s * spell.threes }
+    }
+
+    // On its own page it stays, however long it has been there.
+    expect tab.count(notice) == 1
+    match ending {
+      :reload => tab.reload()
+      :close_the_tab => {
+        tab.close()
+        tab = open_tab("/")
+      }
+      :dismiss_it => {
+        tab.click(css(".toast [aria-label=Dismiss]"))
+        tab.reload()
+      }
+      :sign_out_slowly => {
+        // The page is blank while it waits for this answer.
+        tab.set_network(:offline)
+        tab.click("No interest")
+        tab.click("Sign out")
+        wait(1m)
+        tab.set_network(:ok)
+        tab.visit("/")
+        sign_in_by_form(tab, "ann", "a-password")
+      }
+    }
+
+    is_read = ending is :dismiss_it or time_in_view >= 10s
+    expect tab.count(notice) == if is_read { 0 } else { 1 }
+  })
+}
+
+fn is_on_screen(box: BoundingBox, height: Int) -> Bool {
+  0.0 <= box.y and box.y + box.height <= F64(height)
+}
+
+test "of more notices than fit the window, the next page has just those that couldn't be read" {
+  set_time_limit(3m)
+  play(() => {
+    mug = add_sample(signed_in("buyer"), "Mug")
+    tab = joined("ann").open_tab("/samples/{mug}")
+    tab.set_network(:offline)
+    for price in 31..=44 {
+      tab.type("Another amount", "{price}")
+      tab.click("Record")
+    }
+
+    (width, height) = each((360, 740), (820, 700), (1_280, 800))
+    tab.resize(width, height)
+    wait(1m)
+
+    // Stet's own notice, which says that the page is out of date, lies over any that it meets.
+    (lost, boxes) = (named(tab), tab.bounding_boxes(css(".toast")))
+    cover = tab.bounding_box(css("#notices"))
+    var unread = List<Text>()
+    for at, box in boxes {
+      if box.overlaps(cover) or not is_on_screen(box, height) { unread.push(lost[at]) }
+    }
+
+    expect lost.size == 14 and 0 < unread.size < 14
+    expect width == 360 or not boxes.any(box => box.overlaps(cover))
+    tab.set_network(:ok)
+    tab.reload()
+    expect named(tab).sorted() == unread.sorted()
+  })
+}
+
+test "dismissing one of two notices that read the same leaves the other for the next page" {
+  play(() => {
+    mug = add_sample(signed_in("buyer"), "Mug")
+    tab = joined("ann").open_tab("/samples/{mug}")
+    tab.set_network(:offline)
+    for _ in 0..2 { tab.click("$10") }
+    expect becomes_true(1m, () => named(tab).size == 2)
+    tab.click(css(".toast:{each("first", "last")}-child [aria-label=Dismiss]"))
+    tab.set_network(:ok)
+    tab.reload()
+    expect named(tab) == ["$10.00 for Mug"]
+  })
+}
+
+test "a doubt that was read in one tab doesn't stand for later news in a hidden one" {
+  play(() => {
+    (buyer, ann) = (signed_in("buyer"), joined("ann"))
+    mug = add_sample(buyer, "Mug")
+    hidden = ann.open_tab("/samples/{mug}")
+    hidden.set_network(:late_request(2s))
+    hidden.click("$10")
+    hidden.hide()
+    buyer.send(Server.samples.set_on_counter(mug, false))
+
+    tab = ann.open_tab("/")
+    expect tab.has_text(css(".toast"), "May not be counted: $10.00 for Mug.")
+    wait(15s)
+    hidden.close()
+    tab.reload()
+    expect named(tab) == ["$10.00 for Mug"]
   })
 }
