@@ -15,7 +15,7 @@ Who may see and do what:
 
 Answers:
 - An answer is the most that one visitor would pay, or no interest at all. It's counted once, even if the page has to send it again.
-- Two visitors who give the same answer are both counted. Staff are told of any answer that wasn't counted, or may not have been.
+- Two visitors who give the same answer are both counted. An answer that wasn't counted, or may not have been, is named to whoever reported it, where they can read it.
 - An answer is saved under the name of whoever reported it, and only while its sample is on the counter.
 - Nobody rewrites an answer. Staff can remove their own while the sample is on the counter, and the buyer can remove any.
 - Every sample has costs, and no costs or answers outlive their sample.
@@ -59,7 +59,8 @@ The counter screen:
 - The pad takes the next answer while earlier ones are being saved, and lists those. A notice of one that failed names it, and stays until it's dismissed or the page is reloaded.
 - Undo takes back the last answer that was entered, and is offered only once that one is saved. If it fails, a notice says which answer is still counted.
 - On a phone, notices are at the top, over the app's name. The navigation, Sign out, Undo and all of the pad can be used together, with nothing to dismiss first. Any further notices go below the first, over the page.
-- If the page is reloaded, closed or signed out of while an answer or an Undo is on its way, or within 10 seconds of its notice, that account's next page on the device names it. The answer's amount and the sample's name stay on the device until then.
+- If the page is left while an answer or an Undo is on its way, that account's next page on the device names it. So it does until a notice of one has been dismissed, or has been in plain view for 10 seconds in all on one page. Other accounts aren't shown it. The answer's amount and the sample's name stay on the device until then.
+- A notice isn't in plain view while its tab is hidden, any dialog is open or the page is signing out, nor while part of it is off the window or under a message at the foot. The next page is the next that's loaded, so a tab that was already open has to be reloaded.
 - The same tap after one that's in doubt is another visitor. Staff are told to look under Answers before they report the first again.
 - A double click, or the same button pressed again by finger or key within half a second, counts once, and staff are told so.
 - Once three visitors have named a price, a typed amount of over three times the highest is questioned before it's saved.

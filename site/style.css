@@ -57,6 +57,14 @@ fieldset[name=code] { display: contents }
 /* A notice may list any number of addresses, each of which is one long word. */
 .toast { max-height: 50dvh; overflow-y: auto; overflow-wrap: anywhere; align-items: safe center }
 
+/* A notice of a lost answer has only its ×. */
+.toast > button:empty { display: none }
+
+/* Stet's own notices keep to the left of ours, so that neither hides the other. */
+@media (width > 48rem) {
+  :root:has(.toast) #notices { right: 23rem; max-width: calc(100vw - 24rem) }
+}
+
 /* At this width the look has the navigation along the bottom, and the pad may be scrolled to anywhere
    above it. So notices go over the app's name, short of Sign out, and two lines fit within the top bar. */
 @media (width <= 48rem) {
