@@ -1,14 +1,17 @@
 // Scenes in which the buyer types costs, and then goes where a visitor may be looking on.
-import test_tabs { BrowserTab, css, role }
-import server/scenarios
-import ./account { signed_in }
+import calls { Edit, Seen }
+import test_tabs { BrowserTab, TabStorageArea, css, open_tab, role }
+import server/scenarios { TestClient, becomes_true, wait }
+import ../share/costs { Costs }
+import ./account { joined, sign_in_by_form, signed_in }
+import ./answers { report_all }
 import ./forecasts { add_mug, profit_tab }
 import ./main { play }
-import ./samples { add_sample }
+import ./samples { add_sample, details_for, usual_costs }
 
 with scenarios, test_tabs
 
-const not_kept = "What you typed for a sample couldn't be kept, and may not have been saved."
+const not_kept = "What you typed couldn't be kept, and may not have been saved."
 
 fn fill_in(tab: BrowserTab) {
   tab.type("Name", "Vase")
@@ -21,7 +24,7 @@ fn fill_in(tab: BrowserTab) {
 }
 
 fn shows_a_figure(tab: BrowserTab) -> Bool {
-  ["777", "6.66", "400", "250"].any(figure => tab.has_text(css("body"), figure))
+  ["777", "6.66", "400", "250", "888", "999"].any(figure => tab.has_text(css("body"), figure))
 }
 
 test "typing that's lost on the way back from Settings isn't quoted at the counter or the pad" {
@@ -53,5 +56,164 @@ test "a price that was only tried gets no notice when the buyer switches tabs" {
     tab.type("Try a price", "45")
     tab.click(role(:tab, each("Answers", "Demand")))
     expect not tab.is_visible("Dismiss")
+  })
+}
+
+// What has become of the form by the time that the buyer leaves it.
+type Progress = typed | break_refused | saving_offline | typed_while_saving | clashed
+type Exit = by_link | by_back | sample_deleted | session_ended | signed_out
+
+fn delete(buyer: TestClient, id: Str) {
+  buyer.send(Server.samples.delete(Seen.of(buyer.send(Server.samples.one(id)))))
+}
+
+// The page finds out when it's next shown.
+fn end_session(tab: BrowserTab) {
+  tab.hide()
+  signed_in("buyer").send(Server.account.change_password("a-password", "a-password"))
+  tab.show()
+  expect becomes_true(1m, () => tab.is_visible("Your session has ended."))
+}
+
+fn open_form(tab: BrowserTab, is_editing: Bool) {
+  tab.click("Counter")
+  if is_editing {
+    for target in ["Tote", "Manage", "Edit details and costs"] { tab.click(target) }
+  } else {
+    tab.click("Add a sample")
+  }
+}
+
+fn go_on_to(tab: BrowserTab, progress: Progress, tote: Str) {
+  save = css("form footer .primary")
+  match progress {
+    :typed => {}
+    :break_refused => {
+      tab.type("Break 1 cost", "8")
+      tab.click(save)
+      expect tab.is_visible("Break 1 needs a lower cost than the unit cost of $6.66.")
+    }
+    :saving_offline => {
+      tab.set_network(:offline)
+      tab.click(save)
+    }
+    :typed_while_saving => {
+      tab.set_network(:late_request(1s))
+      tab.click(save)
+      for _ in 0..3 { tab.press_in("Unit cost", "9") }
+    }
+    :clashed => {
+      theirs = details_for("Tote", Costs { ..usual_costs, setup: 888 })
+      _ = signed_in("buyer").send(Server.samples.update(tote, Edit.of(details_for("Tote"), theirs)))
+      wait(2s)
+      tab.click(save)
+    }
+  }
+}
+
+fn has_stored_a_cost(tab: BrowserTab) -> Bool {
+  TabStorageArea.all.any(area => {
+    tab.stored_keys(area).any(key => tab.stored(area, key)?.contains("6.66") == true)
+  })
+}
+
+test "however a sample's form is left, no other screen shows a cost, and none is stored" {
+  set_time_limit(2m)
+  play(() => {
+    (is_editing, progress, exit) = (each(false, true), each(Progress.all), each(Exit.all))
+    buyer = signed_in("buyer")
+    (tote, mug) = (add_sample(buyer, "Tote"), add_sample(buyer, "Mug"))
+    report_all(buyer, mug, [8, 10, 12])
+    tab = open_tab("/")
+    sign_in_by_form(tab, "buyer", "a-password")
+    open_form(tab, is_editing)
+    fill_in(tab)
+
+    always(
+      () => tab.is_visible("Setup cost") or not shows_a_figure(tab),
+      () => {
+        go_on_to(tab, progress, tote)
+        match exit {
+          :by_link => tab.click("Settings")
+          :by_back => tab.back()
+          :sample_deleted => delete(buyer, tote)
+          :signed_out => {
+            tab.click("Sign out")
+            wait(45s)
+            tab.set_network(:ok)
+            tab.visit("/")
+            sign_in_by_form(tab, "buyer", "a-password")
+          }
+          :session_ended => {
+            tab.set_network(:ok)
+            end_session(tab)
+            sign_in_by_form(tab, "buyer", "a-password")
+          }
+        }
+
+        wait(45s)
+        tab.set_network(:ok)
+        wait(10s)
+        expect not has_stored_a_cost(tab)
+
+        // The page tries to put the typing back when its form is next opened.
+        if exit is :by_link { tab.back() }
+        if exit is :by_back { tab.forward() }
+
+        for target in ["Counter", "Mug"] { tab.click(target) }
+        tab.type("Another amount", "1260")
+        tab.click("Record")
+        expect tab.is_visible("Correct it") and not has_stored_a_cost(tab)
+      },
+    )
+  })
+}
+
+test "a cost isn't added to a quote that was already showing" {
+  play(() => {
+    buyer = signed_in("buyer")
+    tab = buyer.open_tab("/samples/{add_sample(buyer, "Mug")}")
+    tab.type("Another amount", "45")
+    tab.click(role(:tab, "Answers"))
+    open_form(tab, is_editing: false)
+    fill_in(tab)
+    tab.click("Settings")
+    tab.back()
+    tab.click("Counter")
+    expect not shows_a_figure(tab)
+  })
+}
+
+test "typing that can go back in its form still does" {
+  play(() => {
+    tab = signed_in("buyer").open_tab("/samples/new")
+    tab.type("Unit cost", "6.66")
+    tab.click("the shop's currency")
+    tab.back()
+    expect tab.value("Unit cost") == "6.66" and not tab.is_visible("Dismiss")
+  })
+}
+
+test "a tried price gets no notice when new data takes its box away" {
+  play(() => {
+    buyer = signed_in("buyer")
+    mug = add_mug(buyer)
+    tab = profit_tab(buyer, mug)
+    tab.type("Try a price", each("45", "abc"))
+    delete(buyer, mug)
+    expect becomes_true(15s, () => tab.is_visible("Back to the counter"))
+    expect not tab.is_visible("Dismiss")
+  })
+}
+
+test "an answer that was typed and never recorded is still quoted" {
+  play(() => {
+    mug = add_sample(signed_in("buyer"), "Mug")
+    tab = (if each(false, true) { joined("ann") } else { signed_in("buyer") }).open_tab(
+      "/samples/{mug}"
+    )
+    tab.type("Another amount", "45")
+    tab.click(role(:tab, "Answers"))
+    expect tab.has_text(css("body"), "You had typed: “45”")
   })
 }
