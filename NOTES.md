@@ -9,6 +9,7 @@ Who may see and do what:
 - Staff see every sample, its answers and its staircase, and report answers.
 - The audience is as secret as the costs. Only the buyer sees either, or anything worked out from them: profits, best prices, break-even ranges, and even that every answer is below the unit cost.
 - A sample's quote, which is its minimum order and price breaks, is part of its costs. Staff learn nothing of a quote or an order, not even that a sample has a minimum or breaks.
+- No cost is ever on the counter screen or beside the pad. A typed cost, audience or quote is shown only on its own form's screen, and is never stored on the device.
 - No waiting invitation to be a buyer outlasts the removal of a buyer who had joined.
 - Only the buyer adds, changes or deletes a sample or its costs, or manages people. The buyer can do all that staff can.
 - There may be several buyers, and each sees every cost. There's no other kind of admin, since whoever gives out roles could give themselves the costs.
@@ -44,9 +45,10 @@ The counter screen:
 - Prices are compared by their exact profit. A profit is then shown rounded down to the cent, so a loss never looks like breaking even. Sales are shown to the nearest whole item, with a half rounded up, and so is an order. "Unsold" is the order as shown less the sales as shown. What's paid up front is the order as shown, at its unit cost, plus the setup cost.
 - A price that loses money isn't called the best. It's shown as the smallest loss.
 - If visitors have answered with prices and no price is named, every answer is below the sample's own unit cost. Profit says so, gives that cost and the highest answer, and says that the sample breaks even at no price. It keeps the staircase and the caution, and has no other figures, profit chart or "Try a price". Compare and the spreadsheet give no price, sales, order or profit.
-- While "Try a price" holds something that isn't a price, it says so and what a price looks like, and there are no sums, and no reading or mark on either chart. Pointing at a chart still shows that price's, and clicking one puts its price in the box. An empty box shows the best price.
+- While "Try a price" holds something that isn't a price, it says so and what a price looks like, and there are no sums, and no reading or mark on either chart. Pointing at a chart still shows that price's, and clicking one puts its price in the box. An empty box shows the best price. What's typed there isn't saved, and gets no notice when it goes.
 - A quote may have a minimum order and up to five breaks. Quantities are whole numbers from 1 to 100,000,000, and a break's cost has the limits of any unit cost. Each break needs a larger quantity than the minimum and the break before it, and a lower cost than every unit cost before it.
 - If a break is out of order or half filled in, the form says which and why, keeps what was typed, and saves nothing. A break that's left wholly blank is dropped.
+- If a sample's form can't keep what was typed, a notice says so without the figures, and stays until it's dismissed. From when such a form is opened until the page is reloaded, no other lost typing is quoted either. A reload empties the form with no notice.
 - Unsold items bring in nothing, and there's no tax.
 - The sums under "Try a price" add up to the profit shown. The margin on all sales is rounded down to the cent, and the unsold stock's cost is rounded whichever way makes them add up.
 - The profit chart takes in the named price and every range. It leaves out the lowest step's prices that are below its order's unit cost, apart from that step's own.

@@ -11,6 +11,7 @@ import ../../src/samples { Details }
 import ../../src/shop
 import ./amounts { MoneyField }
 import ./layout { Field, Shell }
+import ./private_notices { HasCosts, cost_form }
 import ./quote_fields { QuoteFields }
 
 // Both forms say `data-never-store`, since staff may use the same device afterward.
@@ -23,6 +24,7 @@ view NewSampleScreen() at "/samples/new" in Shell {
   <h1>"Add a sample"</h1>
   if @is_buyer {
     <form
+      id={cost_form}
       data-never-store=""
       edits={edit @draft}
       key={1}
@@ -56,6 +58,7 @@ view EditSampleScreen(id: Text) at "/samples/{id}/edit" in Shell {
   <title>"Edit {@saved.product.name}"</title>
   <h1>"Edit {@saved.product.name}"</h1>
   <form
+    id={cost_form}
     data-never-store=""
     edits={edit @draft}
     key={id}
@@ -74,6 +77,7 @@ view EditSampleScreen(id: Text) at "/samples/{id}/edit" in Shell {
 }
 
 view DetailsFields(edit details: Draft<Details>, currency: Currency) {
+  <HasCosts/>
   <div class="columns">
     <ProductFields product={edit @details.product}/>
     <div class="stack">

@@ -6,6 +6,7 @@ import widgets/dialog
 import widgets/toasts
 import ../../src/account
 import ./lasting_notices
+import ./private_notices { PrivateNotices }
 import ./sign_in { SignInAgain }
 
 // Goes around every screen, including the sign-in form.
@@ -15,6 +16,9 @@ pub view Layout(children: view()) {
 
   // An invisible screen keeps its typing and its scroll position.
   <div class.signed-out={Server.session_ended}>children()</div>
+
+  // This must never be invisible, or Stet would show those notices itself.
+  <PrivateNotices/>
 
   // The last title wins, and the screen's may be private.
   if Server.session_ended { <title>"Sign in again"</title> }

@@ -14,6 +14,7 @@ h2 .badge { margin-left: 0.6rem }
 
 /* This ends the page on a phone, so if it shrank without its sums, the box would jump as it's typed in. */
 aside { position: sticky; top: 4.5rem; min-height: 35rem; align-content: start }
+aside :global([type=search]) { background-image: none }  /* The look would draw a magnifying glass. */
 
 .sums { display: grid; grid-template-columns: 1fr; gap: 0.35rem; font-variant-numeric: tabular-nums }
 .sums div { display: flex; gap: 1rem; align-items: baseline; justify-content: space-between }

@@ -61,7 +61,9 @@ view Outlook(forecast: Forecast, best: Estimate) {
         <div class="card stack"><h2>"Price by price"</h2><PriceTable forecast={forecast}/></div>
       </div>
       <aside class="card stack">
+        // As a search, it's not taken for unsaved work when the box goes.
         <MoneyField
+          type="search"
           label="Try a price"
           hint="Type one, or point at a chart."
           currency={forecast.sample.currency}

@@ -3,6 +3,7 @@ import calls
 import ../../share/joining { anyone_may_join }
 import ../../src/account
 import ./layout { Field }
+import ./private_notices { PrivateNotices }
 
 pub view SignInForm() {
   var is_joining = false
@@ -87,5 +88,8 @@ pub view SignInAgain() {
       <p>"Your session has ended."</p>
       <button class="end" on.click={Nav.reload()}>"Start again"</button>
     </div>
+
+    // Stet moves the hidden form's errors into the dialog.
+    <PrivateNotices/>
   </dialog>
 }
