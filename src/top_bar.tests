@@ -26,7 +26,7 @@ fn counter_on(user: TestClient, has_touch: Bool) -> BrowserTab {
   tab
 }
 
-fn are_apart_within(boxes: [BoundingBox], outer: BoundingBox) -> Bool {
+pub fn are_apart_within(boxes: [BoundingBox], outer: BoundingBox) -> Bool {
   boxes.all(box => {
     box.width > 0.0
       and outer.x <= box.x

@@ -1,0 +1,76 @@
+// Scenes of whether prices can be read whole. These need a real browser's layout.
+import calls { Edit }
+import test_tabs { BoundingBox, BrowserTab, css, open_blank_tab }
+import server/scenarios { TestClient }
+import ../share/money { Currency, Money, Price }
+import ./account { signed_in }
+import ./answers { report_all }
+import ./counter { offers }
+import ./main { play }
+import ./samples { add_sample }
+import ./shop
+import ./top_bar { are_apart_within }
+
+with scenarios, test_tabs
+
+fn buyer_with(currency: Currency) -> TestClient {
+  buyer = signed_in("buyer")
+  _ = buyer.send(Server.shop.set_currency(Edit.of(Currency.usd, currency)))
+  buyer
+}
+
+fn open_in(user: TestClient, address: Str, language: Str, has_touch: Bool = false) -> BrowserTab {
+  user.open_tab("/", browser: "first").close()
+  tab = open_blank_tab("first")
+  tab.set_language(language)
+  if has_touch { tab.add_touch_screen() }
+  tab.visit(address)
+  tab
+}
+
+fn expect_pad_fits(tab: BrowserTab) {
+  buttons = css(".quick-prices button")
+  expect tab.count(buttons) == 8 and not tab.overflows_horizontally(buttons)
+  expect are_apart_within(tab.bounding_boxes(buttons), tab.bounding_box(css(".pad")))
+  expect not tab.overflows_horizontally(css("html"))
+}
+
+const everyday_prices: List<Price> = [9.90, 10, 12.50, 14.90, 15, 19.90, 20, 24.90]
+
+test "eight prices in francs fit the pad, and a tap records the one that it shows" {
+  play(() => {
+    buyer = buyer_with(:chf)
+    mug = add_sample(buyer, "Mug")
+    report_all(buyer, mug, everyday_prices)
+    tab = buyer.open_tab("/samples/{mug}")
+    (width, height) = each((360, 740), (1_280, 800))
+    tab.resize(width, height)
+    expect_pad_fits(tab)
+    tab.click("CHF 24.90")
+    expect offers(buyer, mug).size == 9 and offers(buyer, mug)[0] == :up_to(24.90)
+  })
+}
+
+test "so do dollars in a British browser, and the highest prices" {
+  play(() => {
+    (currency, language, prices, last) = each(
+      (Currency.usd, "en-GB", everyday_prices, "US$24.90"),
+      (
+        Currency.chf,
+        "en-US",
+        List.filled_by(8, i => Price(Money.units(9_999_992 + i))),
+        "CHF 99,999.99",
+      ),
+    )
+
+    buyer = buyer_with(currency)
+    mug = add_sample(buyer, "Mug")
+    report_all(buyer, mug, prices)
+    tab = open_in(buyer, "/samples/{mug}", language)
+    expect tab.texts(css(".quick-prices button")).last() == last
+    for (width, height) in [(360, 740), (1_280, 800)] {
+      tab.resize(width, height)
+      expect_pad_fits(tab)
+    }
+  })
+}
