@@ -74,3 +74,47 @@ test "so do dollars in a British browser, and the highest prices" {
     }
   })
 }
+
+// A browser's region decides how a currency and a number are written.
+table Region | language: Str {
+  america    | "en-US"
+  britain    | "en-GB"
+  germany    | "de-DE"
+  quebec     | "fr-CA"
+  swiss      | "en-CH"
+  sweden     | "en-SE"
+}
+
+// A price with up to this many digits, counting its cents.
+data Answer { digits: Digits, below_nines: BelowNines }
+
+type Digits = Int where 1 <= it <= 7
+type BelowNines = Int where 0 <= it <= 9_999_999
+type Answers = List<Answer> where 1 <= it.size <= 8
+type Width = Int where 360 <= it <= 1_400
+
+fn Answer.price(self) -> Price {
+  Money.units(1 + (9_999_998 - @below_nines).floor_mod(10.pow(@digits)))
+}
+
+test "any prices can be read whole, in any currency and at any width" (
+  currency: Currency,
+  region: Region,
+  has_touch: Bool,
+  answers: Answers,
+  any_width: Width,
+) {
+  set_time_limit(2m)
+  play(() => {
+    buyer = buyer_with(currency)
+    mug = add_sample(buyer, "Mug")
+    report_all(buyer, mug, answers.map(answer => answer.price()))
+    tab = open_in(buyer, "/samples/{mug}", region.language, has_touch: has_touch)
+
+    // The pad is narrowest on a phone, and where it's beside the chart.
+    for width in [360, 900, any_width] {
+      tab.resize(width, 740)
+      expect_pad_fits(tab)
+    }
+  })
+}
