@@ -32,6 +32,7 @@ Figures:
 - No price earns more than the one that's named, not even a price at which nobody would buy. Equal profits favor the lower price.
 - A price is named unless every answer is below the quote's lowest unit cost, or selling nothing would do better than every price that sells. A named price can be below the unit cost.
 - A price is in a break-even range exactly when somebody would buy at it and its profit is zero or more. There can be several ranges. They run from low to high, and only a loss splits two.
+- Every price on the pad can be read whole, in every currency, from 360 wide up.
 
 The counter screen:
 - A sample on the counter always has the badge "Needs more answers" while fewer than 30 visitors have been asked, and one that's off the counter never has it.
@@ -57,7 +58,7 @@ The counter screen:
 - An answer of 0 isn't a price. It's refused, and staff are pointed to "No interest".
 - A price is from 0.01 to 100,000, a unit cost from 0 to 100,000, a setup cost from 0 to 10,000,000, and an audience from 1 to 100,000,000.
 - The shop has one currency, which starts as US dollars. The buyer can change it only while no answer is saved, and costs aren't converted. An answer that's on its way when it changes keeps its number, so $10 is saved as £10.
-- The one-tap prices are a sample's eight commonest answers, made up with round prices. They stay put while someone has them on screen.
+- The one-tap prices are a sample's eight commonest answers, made up with round prices. They stay put while someone has them on screen. They're four to a row, or fewer if they're long, which makes the pad taller.
 - The pad takes the next answer while earlier ones are being saved, and lists those. A notice of one that failed names it, and stays until it's dismissed or the page is reloaded.
 - Undo takes back the last answer that was entered, and is offered only once that one is saved. If it fails, a notice says which answer is still counted.
 - On a phone, notices are at the top, over the app's name. The navigation, Sign out, Undo and all of the pad can be used together, with nothing to dismiss first. Any further notices go below the first, over the page.

@@ -47,6 +47,10 @@ fieldset[name=code] { display: contents }
 .with-aside > aside { flex: 1 1 20rem; min-width: 0 }
 .with-aside > div { flex: 99 1 26rem; min-width: 0 }
 
+/* A long figure takes more of its row, and doesn't run into the next. */
+.stats { display: flex; flex-wrap: wrap }
+.stats > div { flex: 1 1 8rem; min-width: min-content }
+
 .chart { margin: 0 }
 .chart figcaption { display: flex; flex-wrap: wrap; gap: 0.25rem 1.5rem; align-items: baseline; justify-content: space-between; color: var(--muted-foreground) }
 .chart :is(h2, strong) { color: var(--foreground) }

@@ -32,7 +32,7 @@ fn expect_pad_fits(tab: BrowserTab) {
   buttons = css(".quick-prices button")
   expect tab.count(buttons) == 8 and not tab.overflows_horizontally(buttons)
   expect are_apart_within(tab.bounding_boxes(buttons), tab.bounding_box(css(".pad")))
-  expect not tab.overflows_horizontally(css("html"))
+  expect not tab.overflows_horizontally(css("html, .stats > div"))
 }
 
 const everyday_prices: List<Price> = [9.90, 10, 12.50, 14.90, 15, 19.90, 20, 24.90]
@@ -46,7 +46,7 @@ test "eight prices in francs fit the pad, and a tap records the one that it show
     (width, height) = each((360, 740), (1_280, 800))
     tab.resize(width, height)
     expect_pad_fits(tab)
-    tab.click("CHF 24.90")
+    tab.click("CHF\u{a0}24.90")
     expect offers(buyer, mug).size == 9 and offers(buyer, mug)[0] == :up_to(24.90)
   })
 }

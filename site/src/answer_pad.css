@@ -2,8 +2,10 @@
 
 /* The buttons are large enough for a till's touch screen. */
 button { height: 3rem; font-size: 1.05rem }
-.quick-prices { display: grid; grid-template-columns: repeat(4, 1fr); gap: 0.5rem }
-.quick-prices button { padding-inline: 0.25rem; border-color: transparent; background: var(--selected); color: var(--primary-text); font-weight: 600 }
+
+/* A row has four prices, since five and their gaps never fit, or fewer if they're long. */
+.quick-prices { display: flex; flex-wrap: wrap; gap: 0.5rem }
+.quick-prices button { flex: 1 1 20%; min-width: max-content; padding-inline: 0.25rem; border-color: transparent; background: var(--selected); color: var(--primary-text); font-weight: 600 }
 .quick-prices button:hover { border-color: var(--ring) }
 .no-interest { width: 100% }
 

@@ -5,9 +5,6 @@
 figcaption { padding-bottom: 0.75rem }  /* for the label of a best price at the chart's very top */
 h2 .badge { margin-left: 0.6rem }
 
-/* A long figure takes more of its row, and doesn't run into the next. */
-.stats { display: flex; flex-wrap: wrap }
-.stats > div { flex: 1 1 8rem; min-width: min-content }
 .stats > .ranges { flex: 2 1 16rem }
 .ranges span { white-space: nowrap }
 .several dd { font-size: 1.25rem; line-height: 1.75 }
