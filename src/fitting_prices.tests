@@ -1,11 +1,13 @@
 // Scenes of whether prices can be read whole. These need a real browser's layout.
 import calls { Edit }
-import test_tabs { BoundingBox, BrowserTab, css, open_blank_tab }
+import test_tabs { BoundingBox, BrowserTab, css, open_blank_tab, role }
 import server/scenarios { TestClient }
+import ../share/costs { Costs }
 import ../share/money { Currency, Money, Price }
 import ./account { signed_in }
 import ./answers { report_all }
 import ./counter { offers }
+import ./forecasts { headline }
 import ./main { play }
 import ./samples { add_sample }
 import ./shop
@@ -72,6 +74,38 @@ test "so do dollars in a British browser, and the highest prices" {
       tab.resize(width, height)
       expect_pad_fits(tab)
     }
+  })
+}
+
+// Labels are apart if there's a little room between them.
+fn expect_chart_fits(tab: BrowserTab, card: Str) {
+  labels = tab.bounding_boxes(css("{card} :is(.x-tick, .y-tick span, .everyone span, .best)"))
+  widened = labels.map(box => BoundingBox { ..box, x: box.x - 1.0, width: box.width + 2.0 })
+  expect are_apart_within(widened, tab.bounding_box(css(card)))
+  expect tab.texts(css("{card} .x-tick")).size >= 2
+}
+
+fn expect_charts_fit(tab: BrowserTab) {
+  expect_chart_fits(tab, ".chart:not(.profit-card)")
+  if tab.count(css(".profit-card")) > 0 { expect_chart_fits(tab, ".profit-card") }
+  expect not tab.overflows_horizontally(css("html"))
+}
+
+test "on a phone, no label of a chart in francs touches another" {
+  play(() => {
+    buyer = buyer_with(:chf)
+    vase = add_sample(buyer, "Vase", Costs { setup: 2_500, unit: 18, audience: 4_000 })
+    report_all(buyer, vase, [40, 60, 80, 100], uninterested: 1)
+    tab = buyer.open_tab("/samples/{vase}")
+    tab.resize(each(360, 390), 740)
+    expect_charts_fit(tab)
+    tab.click(role(:tab, "Profit"))
+    expect tab.count(css(".plot")) == 2 and headline(tab)[0..2] == ["CHF 60.00", "CHF 98,300.00"]
+    expect_charts_fit(tab)
+
+    // With room for them, no price is left out.
+    tab.resize(1_280, 800)
+    expect tab.texts(css(".profit-card .x-tick")).size == 7
   })
 }
 
