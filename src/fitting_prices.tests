@@ -125,6 +125,7 @@ data Answer { digits: Digits, below_nines: BelowNines }
 type Digits = Int where 1 <= it <= 7
 type BelowNines = Int where 0 <= it <= 9_999_999
 type Answers = List<Answer> where 1 <= it.size <= 8
+type Zeros = Int where 0 <= it <= 8
 type Width = Int where 360 <= it <= 1_400
 
 fn Answer.price(self) -> Price {
@@ -136,19 +137,53 @@ test "any prices can be read whole, in any currency and at any width" (
   region: Region,
   has_touch: Bool,
   answers: Answers,
+  setup: Answer,
+  audience_zeros: Zeros,
   any_width: Width,
 ) {
   set_time_limit(2m)
   play(() => {
     buyer = buyer_with(currency)
-    mug = add_sample(buyer, "Mug")
+    costs = Costs { setup: setup.price() * 100, unit: 0.01, audience: 10.pow(audience_zeros) }
+    mug = add_sample(buyer, "Mug", costs)
     report_all(buyer, mug, answers.map(answer => answer.price()))
     tab = open_in(buyer, "/samples/{mug}", region.language, has_touch: has_touch)
 
-    // The pad is narrowest on a phone, and where it's beside the chart.
-    for width in [360, 900, any_width] {
+    // The pad and the charts are narrowest on a phone, and where they're first side by side.
+    widths = [360, 860, any_width]
+    for width in widths {
       tab.resize(width, 740)
       expect_pad_fits(tab)
+      expect_charts_fit(tab)
     }
+
+    tab.click(role(:tab, "Profit"))
+    for width in widths {
+      tab.resize(width, 740)
+      expect tab.count(css(".plot")) == 2
+      expect_charts_fit(tab)
+    }
+  })
+}
+
+test "so can the least and the most that the limits allow, and a long break-even range" {
+  set_time_limit(2m)
+  play(() => {
+    buyer = buyer_with(:chf)
+    costs = each(
+      Costs { setup: 10, unit: 0.01, audience: 100_000_000 },
+      Costs { setup: 10_000_000, unit: 0, audience: 1 },
+    )
+
+    mug = add_sample(buyer, "Mug", costs)
+    price: Price = each(0.01, 1_000, 100_000)
+    report_all(buyer, mug, [price])
+    tab = open_in(buyer, "/samples/{mug}", "en-US", has_touch: true)
+    tab.resize(360, 740)
+    expect_pad_fits(tab)
+    expect_charts_fit(tab)
+    tab.click(role(:tab, "Profit"))
+    expect tab.count(css(".plot")) == 2
+    expect_charts_fit(tab)
   })
 }
