@@ -32,7 +32,7 @@ Figures:
 - No price earns more than the one that's named, not even a price at which nobody would buy. Equal profits favor the lower price.
 - A price is named unless every answer is below the quote's lowest unit cost, or selling nothing would do better than every price that sells. A named price can be below the unit cost.
 - A price is in a break-even range exactly when somebody would buy at it and its profit is zero or more. There can be several ranges. They run from low to high, and only a loss splits two.
-- Every price on the pad can be read whole, in every currency, from 360 wide up.
+- Every price on the pad and along a chart can be read whole, in every currency, from 360 wide up.
 
 The counter screen:
 - A sample on the counter always has the badge "Needs more answers" while fewer than 30 visitors have been asked, and one that's off the counter never has it.
@@ -53,6 +53,7 @@ The counter screen:
 - Unsold items bring in nothing, and there's no tax.
 - The sums under "Try a price" add up to the profit shown. The margin on all sales is rounded down to the cent, and the unsold stock's cost is rounded whichever way makes them add up.
 - The profit chart takes in the named price and every range. It leaves out the lowest step's prices that are below its order's unit cost, apart from that step's own.
+- A chart with no room for all the prices along its bottom shows every second or third, and always at least two.
 - On a phone, all the figures of "Price by price" can be read without scrolling sideways.
 - The spreadsheet ends with minimum_order, price_breaks, order, order_unit_cost and unsold. Breaks are written as "250 at 4.00 and 500 at 2.20".
 - An answer of 0 isn't a price. It's refused, and staff are pointed to "No interest".

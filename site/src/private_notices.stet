@@ -1,4 +1,4 @@
-// Keeps costs out of Stet's own notices. Those quote typing that's lost, and may outlast its screen.
+// Keeps costs out of Stet's own notices, which quote lost typing and may outlast its screen.
 import notices { Buttons, Notice, Notices }
 
 // The id that a form with costs in it has to have.

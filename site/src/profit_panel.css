@@ -1,12 +1,16 @@
 /* Both charts get the same gutter, so that their prices line up. */
-.outlook { --plot-gutter: 3.25rem; --plot-height: 11rem; gap: 1.5rem }.alert { max-width: none }
+.outlook { --plot-gutter: 4rem; --plot-height: 11rem; gap: 1.5rem }
+.alert { max-width: none }
 
 .profit-card { --plot-height: 15rem }
 figcaption { padding-bottom: 0.75rem }  /* for the label of a best price at the chart's very top */
 h2 .badge { margin-left: 0.6rem }
 
 .stats > .ranges { flex: 2 1 16rem }
-.ranges span { white-space: nowrap }
+
+/* A figure or a range is broken only if it's wider than a phone. */
+.stats dd, .ranges span { max-width: calc(100vw - 2rem); overflow-wrap: break-word }
+.ranges span { display: inline-block; width: max-content }
 .several dd { font-size: 1.25rem; line-height: 1.75 }
 
 /* This ends the page on a phone, so if it shrank without its sums, the box would jump as it's typed in. */

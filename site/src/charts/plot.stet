@@ -39,6 +39,8 @@ pub view Plot(
   ...div,
 ) {
   live x = price_axis(sample.demand)
+  live prices = @x.ticks().map(tick => (tick, amounts.short(Money.units(tick), sample.currency)))
+  live longest = @prices.map(((_, label)) => label.char_count()).max() else 0
 
   // With no price marked, the slider is at its left end.
   live cents = marked?.units else 0
@@ -54,6 +56,7 @@ pub view Plot(
 
   <div
     class="plot"
+    style.--longest="{@longest}ch"
     role="slider"
     tabindex="0"
     aria-valuemin="0"
@@ -76,11 +79,11 @@ pub view Plot(
         <span>y_label(tick)</span>
       </div>
     }
-    for tick in @x.ticks() {
-      <span class="x-tick" style.left="{@x.across(tick)}%">
-        {amounts.short(Money.units(tick), sample.currency)}
-      </span>
-    }
+    <div class="x-ticks" style.--intervals="{@prices.size - 1}">
+      for (tick, label) in @prices key tick {
+        <span class="x-tick" style.left="{@x.across(tick)}%">{label}</span>
+      }
+    </div>
     children()
   </div>
 }

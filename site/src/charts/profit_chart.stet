@@ -60,7 +60,7 @@ pub view ProfitChart(forecast: Forecast, marked: Price?, edit cursor: Cursor) {
     if forecast.best is some(best) and best.profit >= 0 {
       <span
         class="best"
-        style.left="{@x.across(best.price.units)}%"
+        style.--across="{@x.across(best.price.units)}cqw"
         style.top="{@y.down(best.profit.units)}%"
       >
         "Best: {amounts.short(best.price, @sample.currency)}"
