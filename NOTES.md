@@ -1,7 +1,7 @@
 # Notes
 
 ## Open questions
-- **May staff's "Needs more answers" depend on the costs?** From 30 visitors on, Compare's badge says that fewer than 5 would buy at the best price. That's worked out from the costs, which staff may learn nothing of. So the buyer's counter follows Compare, and staff's judges each sample as though it cost nothing. They can differ either way. With 26 answers of $10 and 4 of $30, a unit cost of $8 makes $30 the best price, and only the buyer has the badge. With 3 answers of $5 and 27 of no interest, a unit cost of $8 names no price, and only staff have it. The alternative is to give staff the buyer's badge, from which they could narrow down the unit cost by reporting and undoing answers.
+None.
 
 ## Rules that always hold
 Who may see and do what:
@@ -40,10 +40,10 @@ The counter screen:
 - The badges and the order that staff see depend on no costs.
 
 ## Other rules
-- From 30 visitors on, a sample on the counter has the badge for the buyer exactly when it has it on Compare. For staff, it has it when it would on Compare if the sample cost nothing, which is when 1 to 4 visitors would buy at the price that brings in the most.
-- Cards with the badge and those without each stay newest first. The badge and the order are as up to date as the card's count of visitors asked.
+- From 30 visitors on, a sample on the counter has the badge for the buyer exactly when it has it on Compare. For staff, it has it when it would on Compare if the sample cost nothing, which is when 1 to 4 visitors would buy at the price that brings in the most. So either can have the badge without the other, and staff may not be shown that the buyer needs more answers.
+- Cards with the badge and those without each stay newest first. The badge and the order are as up to date as the card's count of visitors asked. The cards reorder at once, so a tap just afterward may open another sample.
 - The top bar, with all of the navigation and Sign out, fits at every width from 360 up. A name that's too long for it is cut short, and on a tablet the buyer's links have no icons.
-- Prices are compared by their exact profit. A profit is then shown rounded down to the cent, so a loss never looks like breaking even. Sales are shown to the nearest whole item, with a half rounded up, and so is an order. "Unsold" is the order as shown less the sales as shown. What's paid up front is the order as shown, at its unit cost, plus the setup cost.
+- Prices are compared by their exact profit. A profit is then shown rounded down to the cent, so a loss never looks like breaking even. Sales are shown to the nearest whole item, with a half rounded up, and so is an order. So sales of under half an item show an order of 0, beside the profit on that fraction. "Unsold" is the order as shown less the sales as shown. What's paid up front is the order as shown, at its unit cost, plus the setup cost.
 - A price that loses money isn't called the best. It's shown as the smallest loss.
 - If visitors have answered with prices and no price is named, every answer is below the sample's own unit cost. Profit says so, gives that cost and the highest answer, and says that the sample breaks even at no price. It keeps the staircase and the caution, and has no other figures, profit chart or "Try a price". Compare and the spreadsheet give no price, sales, order or profit.
 - While "Try a price" holds something that isn't a price, it says so and what a price looks like, and there are no sums, and no reading or mark on either chart. Pointing at a chart still shows that price's, and clicking one puts its price in the box. An empty box shows the best price. What's typed there isn't saved, and gets no notice when it goes.
@@ -62,13 +62,13 @@ The counter screen:
 - The one-tap prices are a sample's eight commonest answers, made up with round prices. They stay put while someone has them on screen. They're four to a row, or fewer if they're long, which makes the pad taller.
 - The pad takes the next answer while earlier ones are being saved, and lists those. A notice of one that failed names it, and stays until it's dismissed or the page is reloaded.
 - Undo takes back the last answer that was entered, and is offered only once that one is saved. If it fails, a notice says which answer is still counted.
-- On a phone, notices are at the top, over the app's name. The navigation, Sign out, Undo and all of the pad can be used together, with nothing to dismiss first. Any further notices go below the first, over the page.
-- If the page is left while an answer or an Undo is on its way, that account's next page on the device names it. So it does until a notice of one has been dismissed, or has been in plain view for 10 seconds in all on one page. Other accounts aren't shown it. The answer's amount and the sample's name stay on the device until then.
+- On a phone, notices are at the top, over the app's name. The navigation, Sign out, Undo and all of the pad can be used together, with nothing to dismiss first. Any further notices go below the first, over the page, and many may lie over the pad.
+- If the page is left while an answer or an Undo is on its way, that account's next page on the device names it. So it does until a notice of one has been dismissed, or has been in plain view for 10 seconds in all on one page. Other accounts aren't shown it. The answer's amount and the sample's name stay on the device until then. If the browser's storage is off or full, the next page names nothing.
 - A notice isn't in plain view while its tab is hidden, any dialog is open or the page is signing out, nor while part of it is off the window or under a message at the foot. The next page is the next that's loaded, so a tab that was already open has to be reloaded.
 - The same tap after one that's in doubt is another visitor. Staff are told to look under Answers before they report the first again.
-- A double click, or the same button pressed again by finger or key within half a second, counts once, and staff are told so.
+- A double click, or the same button pressed again by finger or key within half a second, counts once, and staff are told so. That's for the pad alone, so two quick presses on "Remove break 1" may remove two breaks.
 - Once three visitors have named a price, a typed amount of over three times the highest is questioned before it's saved.
-- The buyer is cautioned while fewer than 5 visitors would buy at the best price, or from 1 to 29 have been asked, even if none was interested. The spreadsheet has no cautions.
+- The buyer is cautioned while fewer than 5 visitors would buy at the best price, or from 1 to 29 have been asked, even if none was interested. If none was, the caution is the badge on Compare and the counter, and Profit says only "Nothing to estimate yet". The spreadsheet has no cautions.
 - A buyer stays signed in for 30 days, or until they sign out.
 - There's no limit on waiting invitations, since a buyer is trusted.
 - When a buyer who has joined is disabled or made staff, the same change withdraws every unaccepted invitation whose role is buyer, whoever sent it. An invitation that's disabled goes too. Making a disabled buyer staff also withdraws them, but disabling someone who is already disabled withdraws nothing.

@@ -1,4 +1,5 @@
 # Reviews
+The four bugs below have been fixed, and so have the typed costs that followed the buyer to the counter. The owner has settled the other questions, and NOTES.md gives each limit.
 
 ## 2027-01-09, at b0b516e
 Two bugs, both on the answer pad. I found no wrong figure, and no way for staff to see a cost.

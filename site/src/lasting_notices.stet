@@ -15,7 +15,7 @@ pub fn leave_for_next_page(text: Str) -> Warning {
 
 pub fn Warning.withdraw(self) { @store(none) }
 
-// If the browser allows no storage, the next page has only Stet's own notice of the last change.
+// If the browser's storage is off or full, the next page names nothing.
 fn Warning.store(self, text: Str?) { _ = Storage.set(:unsent, @key, text) }
 
 // Another tab may have put later news in its place, which is still to be read.
