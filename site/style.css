@@ -66,7 +66,7 @@ fieldset[name=code] { display: contents }
 
 /* Stet's own notices keep to the left of ours, so that neither hides the other. */
 @media (width > 48rem) {
-  :root:has(.toast) #notices { right: 23rem; max-width: calc(100vw - 24rem) }
+  #notices { right: 23rem; max-width: calc(100vw - 24rem) }
 }
 
 /* At this width the look has the navigation along the bottom, and the pad may be scrolled to anywhere
