@@ -80,3 +80,17 @@ test "nobody joins without the code that was mailed to their address" with scena
     expect anonymous().send(Server.account.sign_in("bo@example.com", "a-password")) fails _
   })
 }
+
+test "a stranger is told to ask for an invitation, and their call to join is refused"
+    with scenarios, test_tabs {
+  play(() => {
+    tab = open_tab("/")
+    expect tab.is_visible("New here? Ask the shop's buyer to invite you.")
+    expect not tab.is_visible("Create an account")
+
+    joining = Server.account.join("Bo", "bo@example.com", "a-password", none)
+    expect anonymous().send(joining) fails e
+      and e.kind is :forbidden
+      and e.message == "You need an invitation to join."
+  })
+}

@@ -65,6 +65,22 @@ test "staff are told which answer is still counted if Undo fails" {
   })
 }
 
+test "staff are told why an answer is still counted if its sample is put away before Undo arrives" {
+  play(() => {
+    (buyer, mug, tab) = at_the_till()
+    tab.click("$10")
+    tab.set_network(:late_request(2s))
+    tab.click("Undo")
+    buyer.send(Server.samples.set_on_counter(mug, false))
+    wait(8s)
+    expect shows(
+      tab,
+      "Still counted: $10.00 for Mug. This sample is off the counter, so only the buyer can remove its answers.",
+    )
+    expect offers(buyer, mug) == [:up_to(10)]
+  })
+}
+
 test "Undo doesn't say that an answer is still counted once the buyer has removed it" {
   play(() => {
     (buyer, mug, tab) = at_the_till()

@@ -101,6 +101,21 @@ test "a price that loses money isn't called the best" {
   })
 }
 
+test "the headline, the chart and the table all call a price the best until it loses a cent" {
+  play(() => {
+    buyer = signed_in("buyer")
+    tab = profit_tab(buyer, add_mug(buyer, setup: 800))
+    expect tab.is_visible("Best price") and headline(tab)[..2] == ["$10.00", "$0.00"]
+    expect tab.texts(css(".best")) == ["Best: $10"]
+    expect tab.texts(css("td:first-child")) == ["Best $10.00", "$30.00"]
+
+    losing = profit_tab(buyer, add_mug(buyer, setup: 800.01))
+    expect losing.is_visible("Smallest loss at") and headline(losing)[..2] == ["$10.00", "-$0.01"]
+    expect losing.count(css(".best")) == 0
+    expect losing.texts(css("td:first-child")) == ["$10.00", "$30.00"]
+  })
+}
+
 const vase_costs = Costs { setup: 500, unit: 10, audience: 1_000 }
 
 test "no price is named while every answer is below the unit cost" {

@@ -116,6 +116,20 @@ test "sales keep their fraction, and the sums still add up to the cent" {
   })
 }
 
+test "sales of under half an item show an order of 0, beside the profit on that fraction" {
+  play(() => {
+    buyer = signed_in("buyer")
+    pin = add_sample(buyer, "Pin", Costs { setup: 0, unit: 2, audience: 2 })
+    report_all(buyer, pin, [10], uninterested: 4)
+    tab = profit_tab(buyer, pin)
+    expect tab.is_visible("Best price") and headline(tab)[..3] == ["$10.00", "$3.20", "0"]
+    expect order(tab) == ["0", "$2.00", "0", "$0.00"]
+
+    tab.click("Compare")
+    expect tab.texts(css("td"))[5] == "0 at $2.00"
+  })
+}
+
 test "an order that's rounded up onto a break keeps the cost that it had" {
   play(() => {
     (buyer, costs) = (signed_in("buyer"), Costs { setup: 0, unit: 10, audience: 498 })

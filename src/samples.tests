@@ -150,3 +150,17 @@ test "a sample isn't deleted if an answer has come since the buyer saw it" {
     expect buyer.send(Server.samples.delete(seen)) fails e and e.code == "changed_elsewhere"
   })
 }
+
+test "staff who open the address of a sample's form are told why not, and get no field"
+    with test_tabs {
+  play(() => {
+    (ann, mug) = (joined("ann"), add_sample(signed_in("buyer"), "Mug"))
+    (address, refusal) = each(
+      (Text("/samples/new"), "Only the shop's buyer can add a sample."),
+      ("/samples/{mug}/edit", "That's only for the shop's buyer."),
+    )
+
+    tab = ann.open_tab(address)
+    expect tab.is_visible(refusal) and tab.count(css("input, select, textarea")) == 0
+  })
+}

@@ -1,5 +1,5 @@
-import test_tabs
-import server/scenarios
+import test_tabs { css, role }
+import server/scenarios { wait }
 import ./account { joined, signed_in }
 import ./answers { report_all }
 import ./main { play }
@@ -20,6 +20,21 @@ test "the buyer chooses the currency, until a visitor has answered" {
     tab.click("Save currency")
     expect tab.is_visible("Visitors have answered in GBP, so the currency can't change now.")
     expect joined("ann").open_tab("/").is_visible("Half would pay £9")
+  })
+}
+
+test "an answer that's on its way when the currency changes keeps its number" {
+  play(() => {
+    buyer = signed_in("buyer")
+    mug = add_sample(buyer, "Mug")
+    tab = joined("ann").open_tab("/samples/{mug}")
+    tab.set_network(:late_request(2s))
+    tab.click("$10")
+    _ = buyer.send(Server.shop.set_currency(Edit.of(Currency.usd, Currency.gbp)))
+    wait(8s)
+    tab.set_network(:ok)
+    tab.click(role(:tab, "Answers"))
+    expect tab.texts(css(".offer")) == ["£10.00"]
   })
 }
 

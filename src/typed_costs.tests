@@ -217,3 +217,42 @@ test "an answer that was typed and never recorded is still quoted" {
     expect tab.has_text(css("body"), "You had typed: “45”")
   })
 }
+
+test "Cancel leaves a sample's form with nothing saved, shown or said of what was typed" {
+  play(() => {
+    buyer = signed_in("buyer")
+    mug = add_sample(buyer, "Mug")
+    tab = buyer.open_tab("/")
+    tab.click("Add a sample")
+    tab.type("Name", "Vase")
+    tab.type("Setup cost", "777")
+    tab.click("Cancel")
+    expect tab.address() == "/" and not tab.screen().contains("Vase")
+    expect not shows_a_figure(tab) and not tab.is_visible("Dismiss")
+
+    for target in ["Mug", "Manage", "Edit details and costs"] { tab.click(target) }
+    tab.type("Setup cost", "777")
+    tab.click("Cancel")
+    expect tab.address() == "/samples/{mug}"
+    expect not shows_a_figure(tab) and not tab.is_visible("Dismiss")
+    expect buyer.send(Server.samples.details(mug)) == details_for("Mug")
+  })
+}
+
+test "once a sample's form has been opened, no lost typing is quoted until a reload" {
+  play(() => {
+    buyer = signed_in("buyer")
+    _ = add_sample(buyer, "Mug")
+    tab = buyer.open_tab("/")
+    for target in ["Add a sample", "Counter", "Mug"] { tab.click(target) }
+    tab.type("Another amount", "45")
+    tab.click(role(:tab, "Answers"))
+    expect tab.has_text(css("body"), not_kept) and not tab.has_text(css("body"), "45")
+
+    tab.reload()
+    tab.click(role(:tab, "Demand"))
+    tab.type("Another amount", "45")
+    tab.click(role(:tab, "Answers"))
+    expect tab.has_text(css("body"), "You had typed: “45”")
+  })
+}
