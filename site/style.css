@@ -38,7 +38,6 @@
 .sign-in-again[open] { display: grid; gap: 1rem }
 .sign-in-again > .row { order: -1 }
 .sign-in-again::backdrop { background: var(--background) }
-fieldset[name=code] { display: contents }
 
 .settings { display: grid; grid-template-columns: repeat(auto-fill, minmax(min(20rem, 100%), 26rem)); gap: 1.5rem; align-items: start }
 

@@ -4,10 +4,10 @@ import server/scenarios { anonymous }
 import server/two_worlds
 import ../share/costs { Costs, PriceBreak }
 import ../share/money { Price }
-import ./account { joined, signed_in }
+import ./account { signed_in }
 import ./answers { report_all }
 import ./main { play }
-import ./people { invited }
+import ./people { id_of, invited }
 import ./samples { Details, add_sample, details_for, usual_costs }
 import ./forecasts
 import ./quotes { add_tote, plain_tote, quoted_tote }
@@ -34,7 +34,7 @@ test "each route keeps users apart" with scenarios {
 test "only the buyer can tell what someone's email address is" with scenarios {
   set_time_limit(5m)
   two_worlds.run(play, worlds => {
-    (buyer, bo) = (signed_in("buyer"), joined("bo"))
+    (buyer, bo) = (signed_in("buyer"), invited("bo"))
     _ = worlds.secretly_either(
       owner: buyer,
       outsiders: [bo, anonymous()],
@@ -50,7 +50,7 @@ const dear = Costs { setup: 75_000, unit: 40, audience: 20 }
 test "nothing that staff read or do depends on a sample's costs" with scenarios {
   set_time_limit(5m)
   two_worlds.run(play, worlds => {
-    (buyer, ann) = (signed_in("buyer"), joined("ann"))
+    (buyer, ann) = (signed_in("buyer"), invited("ann"))
     (profitable, ruinous) = (details_for("Mug", cheap), details_for("Mug", dear))
     _ = worlds.secretly_either(
       owner: buyer,
@@ -67,13 +67,13 @@ test "neither staff nor a former buyer can tell what the costs were changed to, 
   set_time_limit(5m)
   other_costs = each(dear, usual_costs)
   two_worlds.run(play, worlds => {
-    (buyer, ann, (di, di_id)) = (signed_in("buyer"), joined("ann"), invited("di", :buyer))
+    (buyer, ann, di) = (signed_in("buyer"), invited("ann"), invited("di", :buyer))
 
     // Di made the sample and knew its costs, and keeps the session that she had as a buyer.
     mug = add_sample(di, "Mug")
     report_all(ann, mug, [8, 12], uninterested: 1)
     _ = di.send(Server.forecasts.one(mug))
-    _ = buyer.send(Server.people.set_role(di_id, :staff))
+    _ = buyer.send(Server.people.set_role(id_of(buyer, "di"), :staff))
 
     _ = worlds.secretly_either(
       owner: buyer,
@@ -99,9 +99,9 @@ test "nobody but the buyer can tell that a quote was given, changed or removed" 
   requoted = Costs { ..quoted_tote, minimum: 200, breaks: [PriceBreak { quantity: 340, unit: 5 }] }
   (was, now) = each((no_quote, quoted_tote), (quoted_tote, requoted), (quoted_tote, no_quote))
   two_worlds.run(play, worlds => {
-    (buyer, ann, (di, di_id)) = (signed_in("buyer"), joined("ann"), invited("di", :buyer))
+    (buyer, ann, di) = (signed_in("buyer"), invited("ann"), invited("di", :buyer))
     tote = add_tote(di, was)
-    _ = buyer.send(Server.people.set_role(di_id, :staff))
+    _ = buyer.send(Server.people.set_role(id_of(buyer, "di"), :staff))
 
     saving = Server.samples.update(tote, costs_edit(was, now, name: "Tote"))
     saving_other =
@@ -129,12 +129,12 @@ test "the counter doesn't tell staff or a former buyer how many would buy at the
   // there's none.
   (was, now) = (Costs { ..usual_costs, unit: 8 }, each(usual_costs, dear))
   two_worlds.run(play, worlds => {
-    (buyer, ann, (di, di_id)) = (signed_in("buyer"), joined("ann"), invited("di", :buyer))
+    (buyer, ann, di) = (signed_in("buyer"), invited("ann"), invited("di", :buyer))
     mug = add_sample(di, "Mug", was)
     _ = add_sample(di, "Tote")
     report_all(ann, mug, List.filled(26, Price(10)) + List.filled(4, Price(30)))
     expect di.send(Server.cards.list()).all(card => card.needs_answers)
-    _ = buyer.send(Server.people.set_role(di_id, :staff))
+    _ = buyer.send(Server.people.set_role(id_of(buyer, "di"), :staff))
 
     _ = worlds.secretly_either(
       owner: buyer,
@@ -154,9 +154,10 @@ fn costs_edit(was: Costs, now: Costs, name: Str = "Mug") -> Edit<Details> {
 
 // This is called for each of two users, on one server. What the test calls staff is our buyer.
 fn set_up_users(name: Str) -> Customer {
-  (user, signed_out, buyer) = (joined(name), joined("old-{name}"), signed_in("buyer"))
+  (user, signed_out, buyer) = (invited(name), invited("old-{name}"), signed_in("buyer"))
   expect signed_out.post("/_calls/sign_out", "").status() == 204
-  (leaver, leaver_id) = invited("left-{name}", :buyer)
+  leaver = invited("left-{name}", :buyer)
+  leaver_id = id_of(buyer, "left-{name}")
   report_all(user, add_sample(buyer, "Mug"), [9])
   tote = add_sample(buyer, "Tote", quoted_tote)
   _ = buyer.send(Server.samples.update(tote, costs_edit(quoted_tote, quoted_tote, name: "Tote")))

@@ -2,8 +2,9 @@ import calls { Seen }
 import tasks
 import server/scenarios { TestClient, anonymous, kill, start }
 import ../share/money { Price }
-import ./account { joined, signed_in }
+import ./account { signed_in }
 import ./main { play }
+import ./people { invited }
 import ./samples { add_sample }
 
 with scenarios
@@ -24,7 +25,7 @@ pub fn asked_about(staff: TestClient, sample_id: Str) -> Int {
 
 test "a sample's demand has everyone's answers about it, and none about another" {
   play(() => {
-    (buyer, ann) = (signed_in("buyer"), joined("ann"))
+    (buyer, ann) = (signed_in("buyer"), invited("ann"))
     (mug, tote) = (add_sample(buyer, "Mug"), add_sample(buyer, "Tote"))
     report_all(ann, mug, [12], uninterested: 1)
     report_all(buyer, mug, [8])
@@ -39,7 +40,7 @@ test "a sample's demand has everyone's answers about it, and none about another"
 
 test "staff remove only their own answers, and the buyer removes any" {
   play(() => {
-    (buyer, ann, bo) = (signed_in("buyer"), joined("ann"), joined("bo"))
+    (buyer, ann, bo) = (signed_in("buyer"), invited("ann"), invited("bo"))
     mug = add_sample(buyer, "Mug")
     removing = Server.answers.remove(mug, ann.send(Server.answers.report(mug, :up_to(9))))
     expect not bo.send(Server.answers.list(mug))[0].may_remove
@@ -67,7 +68,7 @@ test "a stranger can't report or read an answer, and nobody can for a sample tha
 test "answers from several tills at once are all counted" {
   play(() => {
     mug = add_sample(signed_in("buyer"), "Mug")
-    tills = ["ann", "bo", "cy"].map(name => joined(name))
+    tills = ["ann", "bo", "cy"].map(name => invited(name))
     simulate(only: [], () => {
       _ = tasks.map_index(6, i => tills[i % 3].post_call(Server.answers.report(mug, :up_to(9))))
       expect asked_about(tills[0], mug) == 6
@@ -77,7 +78,7 @@ test "answers from several tills at once are all counted" {
 
 test "an answer that races the deletion of its sample is either refused, or stops the deletion" {
   play(() => {
-    (buyer, ann) = (signed_in("buyer"), joined("ann"))
+    (buyer, ann) = (signed_in("buyer"), invited("ann"))
     mug = add_sample(buyer, "Mug")
     deleting = Server.samples.delete(Seen.of(buyer.send(Server.samples.one(mug))))
     simulate(only: [], () => {
@@ -98,7 +99,7 @@ test "an answer that races the deletion of its sample is either refused, or stop
 
 test "an answer is counted once, even if the server crashes or its disk fails" {
   play(() => {
-    (ann, mug) = (joined("ann"), add_sample(signed_in("buyer"), "Mug"))
+    (ann, mug) = (invited("ann"), add_sample(signed_in("buyer"), "Mug"))
     same_call = ann.with_header("idempotency-key", "first-answer")
     reporting = Server.answers.report(mug, :up_to(9))
     _ = simulate(() => same_call.post_call(reporting))

@@ -1,11 +1,11 @@
 import test_tabs { BrowserTab, css }
 import server/scenarios { TestClient, anonymous, becomes_true }
 import ../share/money { Price }
-import ./account { joined, signed_in }
+import ./account { signed_in }
 import ./answers { report_all }
 import ./forecasts { change_costs }
 import ./main { play }
-import ./people { invited }
+import ./people { id_of, invited }
 import ./samples { add_sample }
 
 with scenarios
@@ -18,7 +18,7 @@ fn sent_to(user: TestClient) -> List<(Text, Bool)> {
 
 test "cards that need answers come first, each group is newest first, and a stranger gets none" {
   play(() => {
-    (buyer, ann) = (signed_in("buyer"), joined("ann"))
+    (buyer, ann) = (signed_in("buyer"), invited("ann"))
     expect sent_to(ann).is_empty()
     ids = ["A", "B", "C", "D", "E"].map(name => add_sample(buyer, name))
     report_all(ann, ids[0], times(29, 10))
@@ -63,7 +63,7 @@ test "the badges and the order follow answers as they're reported, undone and re
     with test_tabs {
   set_time_limit(2m)
   play(() => {
-    (buyer, ann) = (signed_in("buyer"), joined("ann"))
+    (buyer, ann) = (signed_in("buyer"), invited("ann"))
     tabs = [buyer.open_tab("/"), ann.open_tab("/")]
     mug = add_sample(buyer, "Mug", small_run)
     tote = add_sample(buyer, "Tote", small_run)
@@ -116,7 +116,7 @@ test "from 30 visitors on, the buyer's badge is Compare's, and staff's ignores t
   )
 
   play(() => {
-    (buyer, ann) = (signed_in("buyer"), joined("ann"))
+    (buyer, ann) = (signed_in("buyer"), invited("ann"))
     mug = add_sample(buyer, "Mug", small_run)
     report_all(ann, mug, prices, uninterested: 30 - prices.size)
     tab = buyer.open_tab("/")
@@ -131,13 +131,13 @@ test "from 30 visitors on, the buyer's badge is Compare's, and staff's ignores t
 
 test "a buyer who is made staff gets staff's badges, even on a screen that's open" with test_tabs {
   play(() => {
-    (buyer, (deputy, deputy_id)) = (signed_in("buyer"), invited("di", :buyer))
+    (buyer, deputy) = (signed_in("buyer"), invited("di", :buyer))
     mug = add_sample(buyer, "Mug", Costs { ..small_run, unit: 8 })
     _ = add_sample(buyer, "Tote")
     report_all(buyer, mug, times(26, 10) + times(4, 30))
     tab = deputy.open_tab("/")
     expect counter(tab) == "Tote* Mug*"
-    _ = buyer.send(Server.people.set_role(deputy_id, :staff))
+    _ = buyer.send(Server.people.set_role(id_of(buyer, "di"), :staff))
     expect becomes_true(1m, () => counter(tab) == "Tote* Mug")
   })
 }

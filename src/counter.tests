@@ -4,9 +4,10 @@ import test_server
 import test_tabs { BrowserTab, css, role }
 import server/scenarios { TestClient, becomes_true, wait }
 import ../share/demand { Offer }
-import ./account { joined, sign_in_by_form, signed_in }
+import ./account { sign_in_by_form, signed_in }
 import ./answers { report_all }
 import ./main { play }
+import ./people { invited }
 import ./samples { add_sample }
 
 with scenarios, test_tabs
@@ -15,7 +16,7 @@ with scenarios, test_tabs
 fn at_the_till() -> (TestClient, Text, BrowserTab) {
   buyer = signed_in("buyer")
   mug = add_sample(buyer, "Mug")
-  tab = joined("ann").open_tab("/samples/{mug}")
+  tab = invited("ann").open_tab("/samples/{mug}")
   (buyer, mug, tab)
 }
 
@@ -290,7 +291,7 @@ test "staff are told of each answer that couldn't be sent, until they dismiss it
 
 test "staff whose session had ended are told which answer was lost, once they sign in again" {
   play(() => {
-    (buyer, ann) = (signed_in("buyer"), joined("ann"))
+    (buyer, ann) = (signed_in("buyer"), invited("ann"))
     mug = add_sample(buyer, "Mug")
     tab = ann.open_tab("/samples/{mug}")
     tab.set_network(:late_request(2s))
@@ -348,7 +349,7 @@ test "an answer that fails while staff are signing out is named when they next s
 
 test "a notice that came just before the tab was closed is shown again" {
   play(() => {
-    (buyer, ann) = (signed_in("buyer"), joined("ann"))
+    (buyer, ann) = (signed_in("buyer"), invited("ann"))
     mug = add_sample(buyer, "Mug")
     tab = ann.open_tab("/samples/{mug}")
     tab.set_network(:offline)

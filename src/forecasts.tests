@@ -3,10 +3,10 @@ import calls { Edit }
 import test_tabs { BrowserTab, css, role }
 import server/scenarios { TestClient, becomes_true, wait }
 import ../share/costs { SetupCost }
-import ./account { joined, signed_in }
+import ./account { signed_in }
 import ./answers { report_all }
 import ./main { play }
-import ./people { invited }
+import ./people { id_of, invited }
 import ./samples { Details, add_sample }
 import ./staircase { dot_position }
 
@@ -82,7 +82,7 @@ test "the buyer tries a price between two answers, and sees the sums" {
 
 test "a new answer that makes two profits equal moves the best price to the lower" {
   play(() => {
-    (buyer, ann) = (signed_in("buyer"), joined("ann"))
+    (buyer, ann) = (signed_in("buyer"), invited("ann"))
     tote = add_sample(buyer, "Tote", Costs { setup: 100, unit: 5, audience: 600 })
     report_all(ann, tote, [20, 10])
     tab = profit_tab(buyer, tote)
@@ -155,7 +155,7 @@ test "no price is named while every answer is below the unit cost" {
 
 test "an answer at the unit cost is named, until that cost rises by a cent" {
   play(() => {
-    (buyer, ann) = (signed_in("buyer"), joined("ann"))
+    (buyer, ann) = (signed_in("buyer"), invited("ann"))
     vase = add_sample(buyer, "Vase", vase_costs)
     report_all(ann, vase, [5, 10])
     staff_screen = profit_tab(ann, vase).screen()
@@ -200,7 +200,7 @@ test "the buyer is cautioned until there are enough answers" {
 
 test "staff who open the buyer's link get the demand, and are refused the forecast" {
   play(() => {
-    (ann, mug) = (joined("ann"), add_mug(signed_in("buyer")))
+    (ann, mug) = (invited("ann"), add_mug(signed_in("buyer")))
     tab = profit_tab(ann, mug)
     expect tab.texts(role(:tab)) == ["Demand", "Answers"] and tab.is_visible("Visitors asked")
     expect ann.send(Server.forecasts.one(mug)) fails e and e.kind is :forbidden
@@ -209,10 +209,10 @@ test "staff who open the buyer's link get the demand, and are refused the foreca
 
 test "a buyer who is made staff stops seeing profit, even on a screen that's open" {
   play(() => {
-    (buyer, (deputy, deputy_id)) = (signed_in("buyer"), invited("di", :buyer))
+    (buyer, deputy) = (signed_in("buyer"), invited("di", :buyer))
     tab = profit_tab(deputy, add_mug(buyer))
     expect tab.is_visible("Estimated profit")
-    _ = buyer.send(Server.people.set_role(deputy_id, :staff))
+    _ = buyer.send(Server.people.set_role(id_of(buyer, "di"), :staff))
     expect becomes_true(1m, () => not tab.is_visible("Estimated profit"))
   })
 }
@@ -232,7 +232,7 @@ test "the comparison puts the most profitable first, and is refused to staff" {
       "Tote Needs more answers | Off | 1 | $9.00 | 100 | 100 at $5.00 | -$300.00 | At no price",
       "Vase | On | 0 | – | – | – | – | –",
     ]
-    expect joined("ann").open_tab("/compare").is_visible("That's only for the shop's buyer.")
+    expect invited("ann").open_tab("/compare").is_visible("That's only for the shop's buyer.")
   })
 }
 

@@ -25,7 +25,8 @@ fn names(buyer: TestClient) -> List<Text> { buyer.send(Server.people.list()).map
 
 test "removing a buyer withdraws every invitation to be one, and says whose" {
   play(() => {
-    (first, (second, second_id)) = (signed_in("buyer"), invited("di", :buyer))
+    (first, second) = (signed_in("buyer"), invited("di", :buyer))
+    second_id = id_of(first, "di")
     (ann, bo) = (invite(second, "ann", :buyer), invite(second, "bo", :staff))
     cy = invite(second, "cy", :staff)
     _ = second.send(Server.people.set_role(id_of(second, "cy"), :buyer))
@@ -162,7 +163,7 @@ test "the buyer is told whose invitations were withdrawn, on a bad network and o
 test "an invitation that's sent or accepted just as its sender is removed isn't left waiting" {
   set_time_limit(2m)
   play(() => {
-    (first, (second, _)) = (signed_in("buyer"), invited("di", :buyer))
+    (first, second) = (signed_in("buyer"), invited("di", :buyer))
     code = invite(second, "ann", :buyer)
     change: Change = each(:disable, :make_staff)
     simulate(only: [], () => {

@@ -1,10 +1,11 @@
 // Scenes of answers that weren't counted, whose notices staff may have had no chance to read.
 import test_tabs { BoundingBox, BrowserTab, css, open_blank_tab, open_tab }
 import server/scenarios { becomes_true, wait }
-import ./account { joined, sign_in_by_form, signed_in }
+import ./account { sign_in_by_form, signed_in }
 import ./answers { report_all }
 import ./counter { offers }
 import ./main { play }
+import ./people { invited }
 import ./samples { add_sample }
 
 with scenarios, test_tabs
@@ -19,7 +20,7 @@ fn named(tab: BrowserTab) -> List<Text> {
 
 test "answers that are lost in a hidden tab are named on the next page, until they've been read" {
   play(() => {
-    (buyer, ann) = (signed_in("buyer"), joined("ann"))
+    (buyer, ann) = (signed_in("buyer"), invited("ann"))
     mug = add_sample(buyer, "Mug")
     tab = ann.open_tab("/samples/{mug}")
     tab.set_network(:offline)
@@ -44,7 +45,7 @@ const three_answers: List<Text> = ["$10.00 for Mug", "$15.00 for Mug", "No inter
 
 // Returns Ann's tab, which has been asking her to sign in again for 25 seconds.
 fn lose_three_with_the_session(mug: Str) -> BrowserTab {
-  ann = joined("ann")
+  ann = invited("ann")
   tab = ann.open_tab("/samples/{mug}")
   tab.set_network(:late_request(2s))
   for button in ["$10", "$15", "No interest"] { tab.click(button) }
@@ -73,7 +74,7 @@ test "answers that are lost with the session are named, however she comes to sig
 
 test "a colleague who signs in first isn't shown them, and they wait for her" {
   play(() => {
-    (mug, _) = (add_sample(signed_in("buyer"), "Mug"), joined("bo"))
+    (mug, _) = (add_sample(signed_in("buyer"), "Mug"), invited("bo"))
     tab = lose_three_with_the_session(mug)
     sign_in_by_form(tab, "bo", "a-password")
     wait(15s)
@@ -131,7 +132,7 @@ test "the next page has a notice exactly if it wasn't dismissed, nor in plain vi
 ) {
   set_time_limit(3m)
   play(() => {
-    (buyer, _) = (signed_in("buyer"), joined("ann"))
+    (buyer, _) = (signed_in("buyer"), invited("ann"))
     mug = add_sample(buyer, "Mug")
     report_all(buyer, mug, [8, 10, 12])
     var tab = open_tab("/samples/{mug}")
@@ -190,7 +191,7 @@ test "of more notices than fit the window, the next page has just those that cou
   set_time_limit(3m)
   play(() => {
     mug = add_sample(signed_in("buyer"), "Mug")
-    tab = joined("ann").open_tab("/samples/{mug}")
+    tab = invited("ann").open_tab("/samples/{mug}")
     tab.set_network(:offline)
     for price in 31..=44 {
       tab.type("Another amount", "{price}")
@@ -220,7 +221,7 @@ test "of more notices than fit the window, the next page has just those that cou
 test "dismissing one of two notices that read the same leaves the other for the next page" {
   play(() => {
     mug = add_sample(signed_in("buyer"), "Mug")
-    tab = joined("ann").open_tab("/samples/{mug}")
+    tab = invited("ann").open_tab("/samples/{mug}")
     tab.set_network(:offline)
     for _ in 0..2 { tab.click("$10") }
     expect becomes_true(1m, () => named(tab).size == 2)
@@ -233,7 +234,7 @@ test "dismissing one of two notices that read the same leaves the other for the 
 
 test "a doubt that was read in one tab doesn't stand for later news in a hidden one" {
   play(() => {
-    (buyer, ann) = (signed_in("buyer"), joined("ann"))
+    (buyer, ann) = (signed_in("buyer"), invited("ann"))
     mug = add_sample(buyer, "Mug")
     hidden = ann.open_tab("/samples/{mug}")
     hidden.set_network(:late_request(2s))

@@ -7,12 +7,12 @@ import ./people
 import ./reset
 import ./roles { Role }
 
-// Returns someone whom the buyer has invited, and their account's id.
-pub fn invited(name: Str, role: Role = :staff) -> (TestClient, Text) {
+// Returns someone whom the buyer has invited, and who has accepted and signed in.
+pub fn invited(name: Str, role: Role = :staff) -> TestClient {
   (buyer, since) = (signed_in("buyer"), checkpoint())
   buyer.send(Server.people.invite(name, "{name}@example.com", role))
   anonymous().send(Server.reset.set_password(mailed_code(name, since), "a-password"))
-  (signed_in(name), id_of(buyer, name))
+  signed_in(name)
 }
 
 pub fn id_of(buyer: TestClient, name: Str) -> Text {
@@ -48,7 +48,7 @@ test "the buyer invites someone, promotes them, demotes them and disables them"
 
 test "staff can't invite anyone, give a role, or disable anyone" with scenarios {
   play(() => {
-    ((ann, _), _) = (invited("ann"), invited("bo"))
+    (ann, _) = (invited("ann"), invited("bo"))
     inviting = Server.people.invite("cy", "cy@example.com", :staff)
     expect ann.send(inviting) fails e and e.kind is :forbidden
     for person in signed_in("buyer").send(Server.people.list()) {
@@ -60,7 +60,8 @@ test "staff can't invite anyone, give a role, or disable anyone" with scenarios 
 
 test "a buyer can disable another, even the first, but not themselves" with scenarios {
   play(() => {
-    ((ann, ann_id), first) = (invited("ann", :buyer), signed_in("buyer"))
+    (ann, first) = (invited("ann", :buyer), signed_in("buyer"))
+    ann_id = id_of(ann, "ann")
     _ = ann.send(Server.people.set_disabled(id_of(ann, "buyer"), true))
     expect first.send(Server.people.list()) fails e and e.kind is :signed_out
     expect ann.send(Server.people.set_disabled(ann_id, true)) fails e and e.kind is :forbidden
@@ -70,10 +71,11 @@ test "a buyer can disable another, even the first, but not themselves" with scen
 test "of two buyers who demote or disable each other at once, one is left" with scenarios {
   play(() => {
     buyers = [invited("ann", :buyer), invited("bo", :buyer)]
+    ids = ["ann", "bo"].map(name => id_of(buyers[0], name))
     is_disabling = each(false, true)
     simulate(only: [], () => {
       statuses = tasks.map_index(2, i => {
-        (buyer, other_id) = (buyers[i].0, buyers[1 - i].1)
+        (buyer, other_id) = (buyers[i], ids[1 - i])
         if is_disabling {
           buyer.post_call(Server.people.set_disabled(other_id, true)).status()
         } else {
@@ -82,8 +84,7 @@ test "of two buyers who demote or disable each other at once, one is left" with 
       })
 
       expect statuses.count(status => status == 200) == 1
-      expect buyers.count(((buyer, _)) => buyer.post_call(Server.people.list()).status() == 200)
-        == 1
+      expect buyers.count(buyer => buyer.post_call(Server.people.list()).status() == 200) == 1
     })
   })
 }

@@ -2,7 +2,7 @@
 import test_tabs { BoundingBox, BrowserTab, css }
 import server/scenarios { wait }
 import ../share/product { Product }
-import ./account { joined, signed_in }
+import ./account { signed_in }
 import ./counter { offers }
 import ./main { play }
 import ./people { invited }
@@ -14,7 +14,7 @@ test "on a phone, the navigation, Undo and the pad can all be used after an answ
   play(() => {
     buyer = signed_in("buyer")
     mug = add_sample(buyer, "Mug")
-    tab = joined("ann").open_tab("/samples/{mug}")
+    tab = invited("ann").open_tab("/samples/{mug}")
     tab.resize(360, 740)
     tab.click("No interest")
 
@@ -52,7 +52,7 @@ fn covered(tab: BrowserTab) -> List<BoundingBox> {
 fn till(width: Int, description_size: Int) -> BrowserTab {
   product = Product { name: "Mug", description: "blue ".repeat(description_size / 5) }
   mug = signed_in("buyer").send(Server.samples.add(Details { product, costs: usual_costs }))
-  tab = joined("ann").open_tab("/samples/{mug}")
+  tab = invited("ann").open_tab("/samples/{mug}")
   tab.resize(width, 740)
   tab
 }

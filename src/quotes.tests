@@ -3,7 +3,7 @@ import calls { Edit }
 import test_tabs { BrowserTab, css }
 import server/scenarios { Reply, TestClient, anonymous, wait }
 import ../share/costs { Costs, PriceBreak }
-import ./account { joined, signed_in }
+import ./account { signed_in }
 import ./answers { report_all }
 import ./main { play }
 import ./people { invited }
@@ -80,7 +80,7 @@ test "staff and strangers can't set a quote" {
     buyer = signed_in("buyer")
     tote = add_tote(buyer, plain_tote)
     change = Edit.of(details_for("Tote", plain_tote), details_for("Tote", quoted_tote))
-    expect joined("ann").send(Server.samples.update(tote, change)) fails e and e.kind is :forbidden
+    expect invited("ann").send(Server.samples.update(tote, change)) fails e and e.kind is :forbidden
     expect anonymous().send(Server.samples.update(tote, change)) fails e and e.kind is :signed_out
     expect saved_costs(buyer, tote) == plain_tote
   })
@@ -219,7 +219,7 @@ test "the form refuses a minimum that isn't a quantity, and offers no sixth brea
 
 test "two buyers' edits that are each valid aren't merged into a quote that isn't" {
   play(() => {
-    (buyer, (deputy, _)) = (signed_in("buyer"), invited("di", :buyer))
+    (buyer, deputy) = (signed_in("buyer"), invited("di", :buyer))
     tote = add_tote(buyer, plain_tote)
     (tab, other_tab) =
       (buyer.open_tab("/samples/{tote}/edit"), deputy.open_tab("/samples/{tote}/edit"))

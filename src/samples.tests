@@ -1,6 +1,6 @@
 import test_tabs { css }
 import server/scenarios { TestClient, anonymous, wait }
-import ./account { joined, signed_in }
+import ./account { signed_in }
 import ./answers { asked_about, report_all }
 import ./main { play }
 import ./people { invited }
@@ -20,7 +20,7 @@ pub fn add_sample(buyer: TestClient, name: Str, costs: Costs = usual_costs) -> T
 
 test "staff see the buyer's samples, newest first" with test_tabs {
   play(() => {
-    (buyer, tab) = (signed_in("buyer"), joined("ann").open_tab("/"))
+    (buyer, tab) = (signed_in("buyer"), invited("ann").open_tab("/"))
     expect tab.is_visible("Nothing is on the counter")
     _ = add_sample(buyer, "Mug")
     _ = add_sample(buyer, "Tote")
@@ -31,7 +31,7 @@ test "staff see the buyer's samples, newest first" with test_tabs {
 
 test "staff can't add a sample, edit one or read its costs, and a stranger can't see any" {
   play(() => {
-    (ann, mug) = (joined("ann"), add_sample(signed_in("buyer"), "Mug"))
+    (ann, mug) = (invited("ann"), add_sample(signed_in("buyer"), "Mug"))
     renaming = Edit.of(details_for("Mug"), details_for("Cup"))
     expect ann.send(Server.samples.add(details_for("Cup"))) fails e and e.kind is :forbidden
     expect ann.send(Server.samples.update(mug, renaming)) fails e and e.kind is :forbidden
@@ -43,7 +43,7 @@ test "staff can't add a sample, edit one or read its costs, and a stranger can't
 
 test "an edit from an outdated screen doesn't undo another buyer's" {
   play(() => {
-    (buyer, (deputy, _)) = (signed_in("buyer"), invited("di", :buyer))
+    (buyer, deputy) = (signed_in("buyer"), invited("di", :buyer))
     mug = add_sample(buyer, "Mug")
     dearer = details_for("Mug", Costs { ..usual_costs, unit: 5 })
     _ = deputy.send(Server.samples.update(mug, Edit.of(details_for("Mug"), dearer)))
@@ -93,7 +93,7 @@ test "costs that were typed and not saved aren't kept on the device" with test_t
 
 test "staff aren't offered the buyer's buttons, and can't make their calls" with test_tabs {
   play(() => {
-    (ann, mug) = (joined("ann"), add_sample(signed_in("buyer"), "Mug"))
+    (ann, mug) = (invited("ann"), add_sample(signed_in("buyer"), "Mug"))
     tab = ann.open_tab("/")
     expect not tab.is_visible("Add a sample") and not tab.is_visible("People")
     tab.click("Mug")
@@ -107,7 +107,7 @@ test "staff aren't offered the buyer's buttons, and can't make their calls" with
 
 test "off the counter, staff can't add or remove answers until it's put back" with test_tabs {
   play(() => {
-    (buyer, ann) = (signed_in("buyer"), joined("ann"))
+    (buyer, ann) = (signed_in("buyer"), invited("ann"))
     mug = add_sample(buyer, "Mug")
     reporting = Server.answers.report(mug, :up_to(9))
     removing = Server.answers.remove(mug, ann.send(reporting))
@@ -146,7 +146,7 @@ test "a sample isn't deleted if an answer has come since the buyer saw it" {
     buyer = signed_in("buyer")
     mug = add_sample(buyer, "Mug")
     seen = Seen.of(buyer.send(Server.samples.one(mug)))
-    report_all(joined("ann"), mug, [9])
+    report_all(invited("ann"), mug, [9])
     expect buyer.send(Server.samples.delete(seen)) fails e and e.code == "changed_elsewhere"
   })
 }
@@ -154,7 +154,7 @@ test "a sample isn't deleted if an answer has come since the buyer saw it" {
 test "staff who open the address of a sample's form are told why not, and get no field"
     with test_tabs {
   play(() => {
-    (ann, mug) = (joined("ann"), add_sample(signed_in("buyer"), "Mug"))
+    (ann, mug) = (invited("ann"), add_sample(signed_in("buyer"), "Mug"))
     (address, refusal) = each(
       (Text("/samples/new"), "Only the shop's buyer can add a sample."),
       ("/samples/{mug}/edit", "That's only for the shop's buyer."),

@@ -4,14 +4,15 @@ import server/scenarios { TestClient }
 import ../share/costs { Costs }
 import ../share/money { Price }
 import ../share/product { Category, Product }
-import ./account { joined, signed_in }
+import ./account { signed_in }
 import ./answers { report_all }
 import ./main { play }
+import ./people { invited }
 import ./samples { Details }
 
 // Fills the shop, and returns the id of the sample that has the most answers.
 pub fn busy_shop() -> Text {
-  (buyer, amara, theo) = (signed_in("buyer"), joined("amara"), joined("theo"))
+  (buyer, amara, theo) = (signed_in("buyer"), invited("amara"), invited("theo"))
 
   cat = stock(buyer, "Bronze temple cat, half size", :replicas, Costs {
     setup: 9_500,

@@ -4,9 +4,10 @@ import test_tabs { BrowserTab, open_tab, role }
 import server/scenarios { wait }
 import ../share/demand { Offer }
 import ../share/money { Money }
-import ./account { joined, sign_in_by_form, signed_in }
+import ./account { sign_in_by_form, signed_in }
 import ./counter { enter, offers }
 import ./main { play }
+import ./people { invited }
 import ./samples { add_sample }
 
 with scenarios, test_tabs
@@ -51,7 +52,7 @@ test "each visitor is counted as staff meant, or else staff are told which one i
 ) {
   set_time_limit(3m)
   play(() => {
-    (buyer, _) = (signed_in("buyer"), joined("ann"))
+    (buyer, _) = (signed_in("buyer"), invited("ann"))
     mug = add_sample(buyer, "Mug")
     var tab = open_tab("/samples/{mug}")
     sign_in_by_form(tab, "ann", "a-password")

@@ -1,8 +1,9 @@
 import test_tabs { css, role }
 import server/scenarios { wait }
-import ./account { joined, signed_in }
+import ./account { signed_in }
 import ./answers { report_all }
 import ./main { play }
+import ./people { invited }
 import ./samples { add_sample }
 
 with scenarios, test_tabs
@@ -19,7 +20,7 @@ test "the buyer chooses the currency, until a visitor has answered" {
     tab.type("Currency", "eur")
     tab.click("Save currency")
     expect tab.is_visible("Visitors have answered in GBP, so the currency can't change now.")
-    expect joined("ann").open_tab("/").is_visible("Half would pay £9")
+    expect invited("ann").open_tab("/").is_visible("Half would pay £9")
   })
 }
 
@@ -27,7 +28,7 @@ test "an answer that's on its way when the currency changes keeps its number" {
   play(() => {
     buyer = signed_in("buyer")
     mug = add_sample(buyer, "Mug")
-    tab = joined("ann").open_tab("/samples/{mug}")
+    tab = invited("ann").open_tab("/samples/{mug}")
     tab.set_network(:late_request(2s))
     tab.click("$10")
     _ = buyer.send(Server.shop.set_currency(Edit.of(Currency.usd, Currency.gbp)))
@@ -40,7 +41,7 @@ test "an answer that's on its way when the currency changes keeps its number" {
 
 test "staff can't change the currency" {
   play(() => {
-    ann = joined("ann")
+    ann = invited("ann")
     expect not ann.open_tab("/account").is_visible("Save currency")
     expect ann.send(Server.shop.set_currency(Edit.of(Currency.usd, Currency.eur))) fails e
       and e.kind is :forbidden
@@ -50,7 +51,7 @@ test "staff can't change the currency" {
 // The access test can't try these, since its shop already has answers.
 test "each currency can be chosen, and only by the buyer" {
   play(() => {
-    (buyer, ann) = (signed_in("buyer"), joined("ann"))
+    (buyer, ann) = (signed_in("buyer"), invited("ann"))
     currency = each(Currency.all)
     choosing = Server.shop.set_currency(Edit.of(Currency.usd, currency))
     expect ann.send(choosing) fails e and e.kind is :forbidden

@@ -1,9 +1,10 @@
 // Scenes that read back the demand as it's drawn, and compare it with answers worked out by hand.
 import test_tabs { BrowserTab, css }
 import server/scenarios { becomes_true }
-import ./account { joined, signed_in }
+import ./account { signed_in }
 import ./answers { report_all }
 import ./main { play }
+import ./people { invited }
 import ./samples { add_sample }
 
 with scenarios, test_tabs
@@ -20,7 +21,7 @@ test "the staircase and its figures follow a colleague's answers" {
   play(() => {
     buyer = signed_in("buyer")
     mug = add_sample(buyer, "Mug")
-    tab = joined("ann").open_tab("/samples/{mug}")
+    tab = invited("ann").open_tab("/samples/{mug}")
     expect tab.is_visible("No answers yet") and tab.texts(css(".stats dd")) == ["0", "0", "–", "–"]
 
     report_all(buyer, mug, [], uninterested: 1)
@@ -58,7 +59,7 @@ test "each card on the counter sums up its own sample" {
     report_all(buyer, add_sample(buyer, "Mug"), [8, 12.50, 20], uninterested: 1)
     report_all(buyer, add_sample(buyer, "Tote"), [30], uninterested: 2)
     _ = add_sample(buyer, "Vase")
-    tab = joined("ann").open_tab("/")
+    tab = invited("ann").open_tab("/")
     expect tab.texts(css(".summary"))
       == ["No answers yet", "1 of 3 interested", "Half would pay $12.50"]
     expect tab.texts(css(".heading p"))

@@ -3,10 +3,11 @@ import calls { Edit, Seen }
 import test_tabs { BrowserTab, TabStorageArea, css, open_tab, role }
 import server/scenarios { TestClient, becomes_true, wait }
 import ../share/costs { Costs }
-import ./account { joined, sign_in_by_form, signed_in }
+import ./account { sign_in_by_form, signed_in }
 import ./answers { report_all }
 import ./forecasts { add_mug, profit_tab }
 import ./main { play }
+import ./people { invited }
 import ./samples { add_sample, details_for, usual_costs }
 
 with scenarios, test_tabs
@@ -209,7 +210,7 @@ test "a tried price gets no notice when new data takes its box away" {
 test "an answer that was typed and never recorded is still quoted" {
   play(() => {
     mug = add_sample(signed_in("buyer"), "Mug")
-    tab = (if each(false, true) { joined("ann") } else { signed_in("buyer") }).open_tab(
+    tab = (if each(false, true) { invited("ann") } else { signed_in("buyer") }).open_tab(
       "/samples/{mug}"
     )
     tab.type("Another amount", "45")
