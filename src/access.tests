@@ -2,16 +2,17 @@ import calls { Edit }
 import server/access_test { Customer }
 import server/scenarios { anonymous }
 import server/two_worlds
-import ../share/costs { Costs, PriceBreak }
+import ../share/costs { PriceBreak }
 import ../share/money { Price }
-import ./account { signed_in }
-import ./answers { report_all }
-import ./main { play }
-import ./people { id_of, invited }
-import ./samples { Details, add_sample, details_for, usual_costs }
-import ./forecasts
-import ./quotes { add_tote, plain_tote, quoted_tote }
 import ./cards
+import ./forecasts
+import ./helpers {
+  add_sample, add_tote, details_for, id_of, invited, plain_tote, quoted_tote, report_all, signed_in,
+  usual_costs,
+}
+import ./main { play }
+import ./people
+import ./samples { Details }
 
 // This finds each export by itself, and fails if one lets staff use what's the buyer's, or see or
 // change what's a colleague's and isn't listed here as shared.

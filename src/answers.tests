@@ -1,27 +1,11 @@
 import calls { Seen }
 import tasks
-import server/scenarios { TestClient, anonymous, kill, start }
-import ../share/money { Price }
-import ./account { signed_in }
+import server/scenarios { anonymous, kill, start }
+import ./helpers { add_sample, asked_about, invited, report_all, signed_in }
 import ./main { play }
-import ./people { invited }
-import ./samples { add_sample }
+import ./samples
 
 with scenarios
-
-pub fn report_all(staff: TestClient, sample_id: Str, prices: [Price], uninterested: Int = 0) {
-  for price in prices {
-    _ = staff.send(Server.answers.report(sample_id, :up_to(price)))
-  }
-
-  for _ in 0..uninterested {
-    _ = staff.send(Server.answers.report(sample_id, :no_interest))
-  }
-}
-
-pub fn asked_about(staff: TestClient, sample_id: Str) -> Int {
-  staff.send(Server.samples.one(sample_id)).demand.asked
-}
 
 test "a sample's demand has everyone's answers about it, and none about another" {
   play(() => {

@@ -1,12 +1,10 @@
 import test_tabs { BrowserTab, css }
 import server/scenarios { TestClient, anonymous, becomes_true }
 import ../share/money { Price }
-import ./account { signed_in }
-import ./answers { report_all }
-import ./forecasts { change_costs }
+import ./answers
+import ./helpers { add_sample, change_costs, id_of, invited, report_all, signed_in }
 import ./main { play }
-import ./people { id_of, invited }
-import ./samples { add_sample }
+import ./people
 
 with scenarios
 

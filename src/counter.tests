@@ -4,11 +4,10 @@ import test_server
 import test_tabs { BrowserTab, css, role }
 import server/scenarios { TestClient, becomes_true, wait }
 import ../share/demand { Offer }
-import ./account { sign_in_by_form, signed_in }
-import ./answers { report_all }
+import ./answers
+import ./helpers { add_sample, enter, invited, offers, report_all, sign_in_by_form, signed_in }
 import ./main { play }
-import ./people { invited }
-import ./samples { add_sample }
+import ./samples
 
 with scenarios, test_tabs
 
@@ -18,10 +17,6 @@ fn at_the_till() -> (TestClient, Text, BrowserTab) {
   mug = add_sample(buyer, "Mug")
   tab = invited("ann").open_tab("/samples/{mug}")
   (buyer, mug, tab)
-}
-
-pub fn offers(buyer: TestClient, sample_id: Str) -> List<Offer> {
-  buyer.send(Server.answers.list(sample_id)).map(answer => answer.offer)
 }
 
 test "staff tap a price, type one, report no interest, and undo the last" {
@@ -147,18 +142,6 @@ test "a tap is counted once, whatever the network does" {
     wait(45s)
     expect offers(buyer, mug) == [:up_to(10)]
   })
-}
-
-// Reports an answer by its button if it has one, and otherwise types it.
-pub fn enter(tab: BrowserTab, offer: Offer) {
-  match offer {
-    :no_interest => tab.click("No interest")
-    :up_to(price) if price == 10 => tab.click("$10")
-    :up_to(price) => {
-      tab.type("Another amount", "{price}")
-      tab.click("Record")
-    }
-  }
 }
 
 fn shows(tab: BrowserTab, text: Str) -> Bool { tab.has_text(css("body"), text) }

@@ -4,14 +4,9 @@ import test_tabs { BoundingBox, BrowserTab, css, open_blank_tab, role }
 import server/scenarios { TestClient }
 import ../share/costs { Costs }
 import ../share/money { Currency, Money, Price }
-import ./account { signed_in }
-import ./answers { report_all }
-import ./counter { offers }
-import ./forecasts { headline }
+import ./helpers { add_sample, are_apart_within, headline, offers, report_all, signed_in }
 import ./main { play }
-import ./samples { add_sample }
 import ./shop
-import ./top_bar { are_apart_within }
 
 with scenarios, test_tabs
 

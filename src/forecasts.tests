@@ -1,36 +1,14 @@
 // Scenes that read back the buyer's figures, and compare them with answers worked out by hand.
-import calls { Edit }
-import test_tabs { BrowserTab, css, role }
-import server/scenarios { TestClient, becomes_true, wait }
-import ../share/costs { SetupCost }
-import ./account { signed_in }
-import ./answers { report_all }
+import test_tabs { css, role }
+import server/scenarios { becomes_true, wait }
+import ./helpers {
+  add_mug, add_sample, change_costs, dot_position, downloaded_lines, headline, id_of, invited,
+  profit_tab, report_all, signed_in,
+}
 import ./main { play }
-import ./people { id_of, invited }
-import ./samples { Details, add_sample }
-import ./staircase { dot_position }
+import ./people
 
 with scenarios, test_tabs
-
-// Each visitor stands for 25 of the audience. At $10 that's 100 × $8 − $500 = $300, and at $30 it's
-// 25 × $28 − $500 = $200.
-pub fn add_mug(buyer: TestClient, setup: SetupCost = 500) -> Text {
-  mug = add_sample(buyer, "Mug", Costs { setup, unit: 2, audience: 125 })
-  report_all(buyer, mug, [10, 30, 10, 10], uninterested: 1)
-  mug
-}
-
-pub fn profit_tab(user: TestClient, id: Str) -> BrowserTab {
-  user.open_tab("/samples/{id}?tab=profit")
-}
-
-pub fn downloaded_lines(tab: BrowserTab) -> List<Text> {
-  tab.click("Download")
-  text = tab.downloads()[0].text().replace("\u{feff}", "").replace(`"`, "")
-  text.lines().map(line => Text(line))
-}
-
-pub fn headline(tab: BrowserTab) -> List<Text> { tab.texts(css(".stats:not(.order) dd")) }
 
 test "the buyer sees the best price, and both ranges that break even" {
   play(() => {
@@ -176,11 +154,6 @@ test "an answer at the unit cost is named, until that cost rises by a cent" {
     expect tab.has_text(css(".below-cost"), "is $10.01, and the highest answer is $10.00.")
     expect profit_tab(ann, vase).screen() == staff_screen
   })
-}
-
-pub fn change_costs(buyer: TestClient, id: Str, costs: Costs) {
-  saved = buyer.send(Server.samples.details(id))
-  _ = buyer.send(Server.samples.update(id, Edit.of(saved, Details { ..saved, costs })))
 }
 
 test "the buyer is cautioned until there are enough answers" {

@@ -1,12 +1,10 @@
 // Scenes of answers that weren't counted, whose notices staff may have had no chance to read.
 import test_tabs { BoundingBox, BrowserTab, css, open_blank_tab, open_tab }
 import server/scenarios { becomes_true, wait }
-import ./account { sign_in_by_form, signed_in }
-import ./answers { report_all }
-import ./counter { offers }
+import ./account
+import ./helpers { add_sample, invited, offers, report_all, sign_in_by_form, signed_in }
 import ./main { play }
-import ./people { invited }
-import ./samples { add_sample }
+import ./samples
 
 with scenarios, test_tabs
 

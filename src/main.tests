@@ -1,8 +1,6 @@
 // Scenes run the real main on a simulated network, disk and clock.
 import server/scenarios
-import ./account { signed_in }  // so that stet eval has it
-import ./people { invited }     // so that stet eval has it
-import ./screens { busy_shop }  // so that stet eval has it
+import ./helpers { busy_shop, invited, signed_in }  // so that stet eval has them
 
 // Starts the server and runs a scene.
 pub fn play(scene: fn()) {

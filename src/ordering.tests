@@ -3,13 +3,11 @@
 import test_tabs { BrowserTab, css }
 import server/scenarios { TestClient }
 import ../share/costs { Costs, PriceBreak, Quantity, UnitCost }
-import ./account { signed_in }
-import ./answers { report_all }
-import ./forecasts { add_mug, change_costs, downloaded_lines, headline, profit_tab }
+import ./helpers {
+  add_mug, add_sample, add_tote, change_costs, dot_position, downloaded_lines, headline, plain_tote,
+  profit_tab, quoted_tote, report_all, signed_in,
+}
 import ./main { play }
-import ./quotes { add_tote, plain_tote, quoted_tote }
-import ./samples { add_sample }
-import ./staircase { dot_position }
 
 with scenarios, test_tabs
 

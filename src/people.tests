@@ -1,24 +1,9 @@
 import tasks
-import test_tabs { open_tab }
-import server/scenarios { TestClient, anonymous, checkpoint }
-import ./account { mailed_code, signed_in }
+import test_tabs
+import server/scenarios { anonymous, checkpoint }
+import ./helpers { id_of, invited, mailed_code, signed_in }
 import ./main { play }
-import ./people
 import ./reset
-import ./roles { Role }
-
-// Returns someone whom the buyer has invited, and who has accepted and signed in.
-pub fn invited(name: Str, role: Role = :staff) -> TestClient {
-  (buyer, since) = (signed_in("buyer"), checkpoint())
-  buyer.send(Server.people.invite(name, "{name}@example.com", role))
-  anonymous().send(Server.reset.set_password(mailed_code(name, since), "a-password"))
-  signed_in(name)
-}
-
-pub fn id_of(buyer: TestClient, name: Str) -> Text {
-  everyone = buyer.send(Server.people.list())
-  copy (everyone.first_where(it => it.email == "{name}@example.com") else panic("not listed")).id
-}
 
 test "the buyer invites someone, promotes them, demotes them and disables them"
     with scenarios, test_tabs {

@@ -2,11 +2,10 @@
 import test_tabs { BoundingBox, BrowserTab, css }
 import server/scenarios { wait }
 import ../share/product { Product }
-import ./account { signed_in }
-import ./counter { offers }
+import ./helpers { add_sample, invited, offers, signed_in, usual_costs }
 import ./main { play }
-import ./people { invited }
-import ./samples { Details, add_sample, usual_costs }
+import ./people
+import ./samples { Details }
 
 with scenarios, test_tabs
 

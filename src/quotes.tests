@@ -3,27 +3,11 @@ import calls { Edit }
 import test_tabs { BrowserTab, css }
 import server/scenarios { Reply, TestClient, anonymous, wait }
 import ../share/costs { Costs, PriceBreak }
-import ./account { signed_in }
-import ./answers { report_all }
+import ./helpers { add_tote, details_for, invited, plain_tote, quoted_tote, signed_in }
 import ./main { play }
-import ./people { invited }
-import ./samples { add_sample, details_for }
+import ./samples
 
 with scenarios, test_tabs
-
-pub const plain_tote = Costs { setup: 100, unit: 6, audience: 400, minimum: 50 }
-
-pub const quoted_tote = Costs {
-  ..plain_tote,
-  breaks: [PriceBreak { quantity: 250, unit: 4 }, PriceBreak { quantity: 500, unit: 2.20 }],
-}
-
-// Each visitor stands for 100 of the audience, so 300 sell at $9 and 100 at $16.
-pub fn add_tote(buyer: TestClient, costs: Costs) -> Text {
-  tote = add_sample(buyer, "Tote", costs)
-  report_all(buyer, tote, [9, 9, 16], uninterested: 1)
-  tote
-}
 
 fn saved_costs(buyer: TestClient, id: Str) -> Costs { buyer.send(Server.samples.details(id)).costs }
 

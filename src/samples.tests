@@ -1,22 +1,12 @@
 import test_tabs { css }
-import server/scenarios { TestClient, anonymous, wait }
-import ./account { signed_in }
-import ./answers { asked_about, report_all }
+import server/scenarios { anonymous, wait }
+import ./answers
+import ./helpers {
+  add_sample, asked_about, details_for, invited, report_all, signed_in, usual_costs,
+}
 import ./main { play }
-import ./people { invited }
 
 with scenarios
-
-pub const usual_costs = Costs { setup: 1_000, unit: 4, audience: 1_000 }
-
-pub fn details_for(name: Str, costs: Costs = usual_costs) -> Details {
-  Details { product: Product { name }, costs }
-}
-
-// Puts a sample on the counter, and returns its id.
-pub fn add_sample(buyer: TestClient, name: Str, costs: Costs = usual_costs) -> Text {
-  buyer.send(Server.samples.add(details_for(name, costs)))
-}
 
 test "staff see the buyer's samples, newest first" with test_tabs {
   play(() => {

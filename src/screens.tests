@@ -1,78 +1,10 @@
-// Scenes in a shop with realistic data. `busy_shop` also serves for taking screenshots.
+// Scenes in a shop with realistic data.
 import test_tabs { css }
-import server/scenarios { TestClient }
+import server/scenarios
 import ../share/costs { Costs }
 import ../share/money { Price }
-import ../share/product { Category, Product }
-import ./account { signed_in }
-import ./answers { report_all }
+import ./helpers { busy_shop, report_all, signed_in, stock }
 import ./main { play }
-import ./people { invited }
-import ./samples { Details }
-
-// Fills the shop, and returns the id of the sample that has the most answers.
-pub fn busy_shop() -> Text {
-  (buyer, amara, theo) = (signed_in("buyer"), invited("amara"), invited("theo"))
-
-  cat = stock(buyer, "Bronze temple cat, half size", :replicas, Costs {
-    setup: 9_500,
-    unit: 38,
-    audience: 900,
-  })
-
-  report_all(theo, cat, [30, 40, 40, 45, 50, 50, 60, 75], uninterested: 19)
-  buyer.send(Server.samples.set_on_counter(cat, false))
-
-  puzzle = stock(buyer, "Mappa Mundi jigsaw, 1,000 pieces", :toys, Costs {
-    setup: 2_200,
-    unit: 7.80,
-    audience: 2_500,
-  })
-
-  report_all(amara, puzzle, [15, 20, 20, 25, 60], uninterested: 4)
-
-  mug = stock(buyer, "Great Wave enamel mug", :homeware, Costs {
-    setup: 650,
-    unit: 4.10,
-    audience: 3_000,
-  })
-
-  report_all(
-    theo,
-    mug,
-    [6, 8, 8, 10, 10, 10, 10, 12, 12, 12, 12, 14, 15, 15, 15, 18],
-    uninterested: 7,
-  )
-
-  _ = stock(buyer, "Botanical notebook", :stationery, Costs {
-    setup: 300,
-    unit: 2,
-    audience: 4_000,
-  })
-
-  scarf = stock(buyer, "Water Lilies silk scarf", :clothing, Costs {
-    setup: 8_400,
-    unit: 14.50,
-    audience: 1_500,
-  })
-
-  report_all(amara, scarf, [20, 25, 25, 30, 30, 30, 35, 35, 40, 40, 40, 40, 45], uninterested: 6)
-  report_all(
-    theo,
-    scarf,
-    [25, 30, 35, 38, 40, 40, 45, 45, 50, 50, 60, 60, 65, 65, 80],
-    uninterested: 5,
-  )
-  scarf
-}
-
-fn stock(buyer: TestClient, name: Str, category: Category, costs: Costs) -> Text {
-  description = "Made for the spring exhibition, from a work in our own collection."
-  buyer.send(Server.samples.add(Details {
-    product: Product { name, category, description },
-    costs,
-  }))
-}
 
 test "every screen fits a phone" with scenarios, test_tabs {
   set_time_limit(2m)

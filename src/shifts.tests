@@ -4,11 +4,8 @@ import test_tabs { BrowserTab, open_tab, role }
 import server/scenarios { wait }
 import ../share/demand { Offer }
 import ../share/money { Money }
-import ./account { sign_in_by_form, signed_in }
-import ./counter { enter, offers }
+import ./helpers { add_sample, enter, invited, offers, sign_in_by_form, signed_in }
 import ./main { play }
-import ./people { invited }
-import ./samples { add_sample }
 
 with scenarios, test_tabs
 

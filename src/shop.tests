@@ -1,10 +1,7 @@
 import test_tabs { css, role }
 import server/scenarios { wait }
-import ./account { signed_in }
-import ./answers { report_all }
+import ./helpers { add_sample, invited, report_all, signed_in }
 import ./main { play }
-import ./people { invited }
-import ./samples { add_sample }
 
 with scenarios, test_tabs
 

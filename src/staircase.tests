@@ -1,21 +1,10 @@
 // Scenes that read back the demand as it's drawn, and compare it with answers worked out by hand.
-import test_tabs { BrowserTab, css }
+import test_tabs { css }
 import server/scenarios { becomes_true }
-import ./account { signed_in }
-import ./answers { report_all }
+import ./helpers { add_sample, dot_position, invited, report_all, signed_in }
 import ./main { play }
-import ./people { invited }
-import ./samples { add_sample }
 
 with scenarios, test_tabs
-
-// Returns how far across and down a chart its dot is, out of 100.
-pub fn dot_position(tab: BrowserTab, chart: Str) -> Text {
-  (plot, dot) = (tab.bounding_box(css("{chart} .plot")), tab.bounding_box(css("{chart} .dot")))
-  across = 100.0 * (dot.x + dot.width / 2.0 - plot.x) / plot.width
-  down = 100.0 * (dot.y + dot.height / 2.0 - plot.y) / plot.height
-  "{across.to_fixed(0)},{down.to_fixed(0)}"
-}
 
 test "the staircase and its figures follow a colleague's answers" {
   play(() => {

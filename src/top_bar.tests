@@ -1,12 +1,11 @@
 // Scenes of what fits across the screen. These need a real browser's layout.
 import test_tabs { BoundingBox, BrowserTab, css, open_blank_tab }
 import server/scenarios { TestClient, anonymous, checkpoint }
-import ./account { mailed_code, signed_in }
+import ./helpers { add_sample, are_apart_within, mailed_code, signed_in }
 import ./main { play }
-import ./roles { Role }
-import ./samples { add_sample }
 import ./people
 import ./reset
+import ./roles { Role }
 
 with scenarios, test_tabs
 
@@ -24,17 +23,6 @@ fn counter_on(user: TestClient, has_touch: Bool) -> BrowserTab {
   if has_touch { tab.add_touch_screen() }
   tab.visit("/")
   tab
-}
-
-pub fn are_apart_within(boxes: [BoundingBox], outer: BoundingBox) -> Bool {
-  boxes.all(box => {
-    box.width > 0.0
-      and outer.x <= box.x
-      and box.x + box.width <= outer.x + outer.width
-      and outer.y <= box.y
-      and box.y + box.height <= outer.y + outer.height
-      and boxes.count(other => other.overlaps(box)) == 1
-  })
 }
 
 fn expect_bar_fits(tab: BrowserTab, width: Int, links: Int) {

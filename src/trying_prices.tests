@@ -2,8 +2,7 @@
 import test_tabs { BrowserTab, css, open_blank_tab }
 import server/scenarios
 import ../share/money { Money }
-import ./account { sign_in_by_form, signed_in }
-import ./forecasts { add_mug, headline, profit_tab }
+import ./helpers { add_mug, headline, profit_tab, sign_in_by_form, signed_in }
 import ./main { play }
 
 with scenarios, test_tabs

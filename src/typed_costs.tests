@@ -3,12 +3,13 @@ import calls { Edit, Seen }
 import test_tabs { BrowserTab, TabStorageArea, css, open_tab, role }
 import server/scenarios { TestClient, becomes_true, wait }
 import ../share/costs { Costs }
-import ./account { sign_in_by_form, signed_in }
-import ./answers { report_all }
-import ./forecasts { add_mug, profit_tab }
+import ./account
+import ./helpers {
+  add_mug, add_sample, details_for, invited, profit_tab, report_all, sign_in_by_form, signed_in,
+  usual_costs,
+}
 import ./main { play }
-import ./people { invited }
-import ./samples { add_sample, details_for, usual_costs }
+import ./samples
 
 with scenarios, test_tabs
 
