@@ -1,11 +1,12 @@
 // Scenes of staff reporting answers through the page.
-import calls { Seen }
 import test_server
 import test_tabs { BrowserTab, css, role }
 import server/scenarios { TestClient, becomes_true, wait }
 import ../share/demand { Offer }
 import ./answers
-import ./helpers { add_sample, enter, invited, offers, report_all, sign_in_by_form, signed_in }
+import ./helpers {
+  add_sample, delete_sample, enter, invited, offers, report_all, sign_in_by_form, signed_in,
+}
 import ./main { play }
 import ./samples
 
@@ -349,7 +350,7 @@ test "staff are told if the buyer deleted the sample just before their answer ca
     (buyer, mug, tab) = at_the_till()
     tab.set_network(:late_request(2s))
     tab.click("$10")
-    buyer.send(Server.samples.delete(Seen.of(buyer.send(Server.samples.one(mug)))))
+    delete_sample(buyer, mug)
     wait(8s)
     expect shows(tab, "Not counted: $10.00 for Mug. That sample isn't here.")
   })

@@ -1,10 +1,12 @@
 // Scenes of whether prices can be read whole. These need a real browser's layout.
 import calls { Edit }
-import test_tabs { BoundingBox, BrowserTab, css, open_blank_tab, role }
+import test_tabs { BoundingBox, BrowserTab, css, role }
 import server/scenarios { TestClient }
 import ../share/costs { Costs }
 import ../share/money { Currency, Money, Price }
-import ./helpers { add_sample, are_apart_within, headline, offers, report_all, signed_in }
+import ./helpers {
+  add_sample, are_apart_within, headline, offers, open_on_device, report_all, signed_in,
+}
 import ./main { play }
 import ./shop
 
@@ -14,15 +16,6 @@ fn buyer_with(currency: Currency) -> TestClient {
   buyer = signed_in("buyer")
   _ = buyer.send(Server.shop.set_currency(Edit.of(Currency.usd, currency)))
   buyer
-}
-
-fn open_in(user: TestClient, address: Str, language: Str, has_touch: Bool = false) -> BrowserTab {
-  user.open_tab("/", browser: "first").close()
-  tab = open_blank_tab("first")
-  tab.set_language(language)
-  if has_touch { tab.add_touch_screen() }
-  tab.visit(address)
-  tab
 }
 
 fn expect_pad_fits(tab: BrowserTab) {
@@ -63,7 +56,7 @@ test "so do dollars in a British browser, and the highest prices" {
     buyer = buyer_with(currency)
     mug = add_sample(buyer, "Mug")
     report_all(buyer, mug, prices)
-    tab = open_in(buyer, "/samples/{mug}", language)
+    tab = open_on_device(buyer, "/samples/{mug}", language: language)
     expect tab.texts(css(".quick-prices button")).last() == last
     for (width, height) in [(360, 740), (1_280, 800)] {
       tab.resize(width, height)
@@ -142,7 +135,7 @@ test "any prices can be read whole, in any currency and at any width" (
     costs = Costs { setup: setup.price() * 100, unit: 0.01, audience: 10.pow(audience_zeros) }
     mug = add_sample(buyer, "Mug", costs)
     report_all(buyer, mug, answers.map(answer => answer.price()))
-    tab = open_in(buyer, "/samples/{mug}", region.language, has_touch: has_touch)
+    tab = open_on_device(buyer, "/samples/{mug}", language: region.language, has_touch: has_touch)
 
     // The pad and the charts are narrowest on a phone, and where they're first side by side.
     widths = [360, 860, any_width]
@@ -173,7 +166,7 @@ test "so can the least and the most that the limits allow, and a long break-even
     mug = add_sample(buyer, "Mug", costs)
     price: Price = each(0.01, 1_000, 100_000)
     report_all(buyer, mug, [price])
-    tab = open_in(buyer, "/samples/{mug}", "en-US", has_touch: true)
+    tab = open_on_device(buyer, "/samples/{mug}", language: "en-US", has_touch: true)
     tab.resize(360, 740)
     expect_pad_fits(tab)
     expect_charts_fit(tab)

@@ -3,7 +3,7 @@ import test_tabs { css, role }
 import server/scenarios { becomes_true, wait }
 import ./helpers {
   add_mug, add_sample, change_costs, dot_position, downloaded_lines, headline, id_of, invited,
-  profit_tab, report_all, signed_in,
+  profit_tab, report_all, signed_in, vase_costs,
 }
 import ./main { play }
 import ./people
@@ -93,8 +93,6 @@ test "the headline, the chart and the table all call a price the best until it l
     expect losing.texts(css("td:first-child")) == ["$10.00", "$30.00"]
   })
 }
-
-const vase_costs = Costs { setup: 500, unit: 10, audience: 1_000 }
 
 test "no price is named while every answer is below the unit cost" {
   play(() => {

@@ -3,8 +3,8 @@
 //
 // `Server.FILE.NAME(…)` makes the call that the page would. A client's `send` sends it and returns
 // the result, or fails as it would on the page. `post_call` returns the whole reply.
-import calls { Edit }
-import test_tabs { BoundingBox, BrowserTab, css }
+import calls { Edit, Seen }
+import test_tabs { BoundingBox, BrowserTab, css, open_blank_tab }
 import server/scenarios {
   Checkpoint, TestClient, anonymous, as_user, becomes_true, checkpoint, last_as_reply,
 }
@@ -35,11 +35,20 @@ pub fn mailed_code(name: Str, since: Checkpoint) -> Text {
   Text(line.cut('#').1 else panic("the mail doesn't begin with a link"))
 }
 
+// Returns the code in the invitation's link. Their address is made from `name`.
+pub fn invite(buyer: TestClient, name: Str, role: Role, full_name: Str? = none) -> Text {
+  since = checkpoint()
+  buyer.send(Server.people.invite(full_name else name, "{name}@example.com", role))
+  mailed_code(name, since)
+}
+
+pub fn accepts(code: Str) -> Bool {
+  anonymous().post_call(Server.reset.set_password(code, "a-password")).status() == 200
+}
+
 // Returns someone whom the buyer has invited, and who has accepted and signed in.
-pub fn invited(name: Str, role: Role = :staff) -> TestClient {
-  (buyer, since) = (signed_in("buyer"), checkpoint())
-  buyer.send(Server.people.invite(name, "{name}@example.com", role))
-  anonymous().send(Server.reset.set_password(mailed_code(name, since), "a-password"))
+pub fn invited(name: Str, role: Role = :staff, full_name: Str? = none) -> TestClient {
+  expect accepts(invite(signed_in("buyer"), name, role, full_name: full_name))
   signed_in(name)
 }
 
@@ -57,13 +66,24 @@ pub fn details_for(name: Str, costs: Costs = usual_costs) -> Details {
 }
 
 // Puts a sample on the counter, and returns its id.
-pub fn add_sample(buyer: TestClient, name: Str, costs: Costs = usual_costs) -> Text {
-  buyer.send(Server.samples.add(details_for(name, costs)))
+pub fn add_sample(
+  buyer: TestClient,
+  name: Str,
+  costs: Costs = usual_costs,
+  category: Category = :other,
+  description: Str = "",
+) -> Text {
+  product = Product { name, category, description }
+  buyer.send(Server.samples.add(Details { product, costs }))
 }
 
 pub fn change_costs(buyer: TestClient, id: Str, costs: Costs) {
   saved = buyer.send(Server.samples.details(id))
   _ = buyer.send(Server.samples.update(id, Edit.of(saved, Details { ..saved, costs })))
+}
+
+pub fn delete_sample(buyer: TestClient, id: Str) {
+  buyer.send(Server.samples.delete(Seen.of(buyer.send(Server.samples.one(id)))))
 }
 
 pub fn report_all(staff: TestClient, sample_id: Str, prices: [Price], uninterested: Int = 0) {
@@ -94,6 +114,8 @@ pub fn add_mug(buyer: TestClient, setup: SetupCost = 500) -> Text {
   mug
 }
 
+pub const vase_costs = Costs { setup: 500, unit: 10, audience: 1_000 }
+
 pub const plain_tote = Costs { setup: 100, unit: 6, audience: 400, minimum: 50 }
 
 pub const quoted_tote = Costs {
@@ -110,10 +132,34 @@ pub fn add_tote(buyer: TestClient, costs: Costs) -> Text {
 
 // ## Using the page
 
+// Opens a tab on a device of its own. The look makes its text and controls larger on a touch
+// screen.
+pub fn open_on_device(
+  user: TestClient,
+  address: Str,
+  language: Str = "en-US",
+  has_touch: Bool = false,
+) -> BrowserTab {
+  user.open_tab("/", browser: "device").close()
+  tab = open_blank_tab("device")
+  tab.set_language(language)
+  if has_touch { tab.add_touch_screen() }
+  tab.visit(address)
+  tab
+}
+
 pub fn sign_in_by_form(tab: BrowserTab, name: Str, password: Str) {
   tab.type("Email", "{name}@example.com")
   tab.type("Password", password)
   tab.click("Sign in")
+}
+
+// Changes their password on another device. The page finds out when it's next shown.
+pub fn end_session(tab: BrowserTab, name: Str) {
+  tab.hide()
+  signed_in(name).send(Server.account.change_password("a-password", "a-password"))
+  tab.show()
+  expect becomes_true(1s, () => tab.is_visible("Your session has ended."))
 }
 
 // Reports an answer by its button if it has one, and otherwise types it.
@@ -166,29 +212,36 @@ pub fn are_apart_within(boxes: [BoundingBox], outer: BoundingBox) -> Bool {
 // Fills the shop, and returns the id of the sample that has the most answers.
 pub fn busy_shop() -> Text {
   (buyer, amara, theo) = (signed_in("buyer"), invited("amara"), invited("theo"))
+  description = "Made for the spring exhibition, from a work in our own collection."
 
-  cat = stock(buyer, "Bronze temple cat, half size", :replicas, Costs {
-    setup: 9_500,
-    unit: 38,
-    audience: 900,
-  })
+  cat = add_sample(
+    buyer,
+    "Bronze temple cat, half size",
+    Costs { setup: 9_500, unit: 38, audience: 900 },
+    category: :replicas,
+    description: description,
+  )
 
   report_all(theo, cat, [30, 40, 40, 45, 50, 50, 60, 75], uninterested: 19)
   buyer.send(Server.samples.set_on_counter(cat, false))
 
-  puzzle = stock(buyer, "Mappa Mundi jigsaw, 1,000 pieces", :toys, Costs {
-    setup: 2_200,
-    unit: 7.80,
-    audience: 2_500,
-  })
+  puzzle = add_sample(
+    buyer,
+    "Mappa Mundi jigsaw, 1,000 pieces",
+    Costs { setup: 2_200, unit: 7.80, audience: 2_500 },
+    category: :toys,
+    description: description,
+  )
 
   report_all(amara, puzzle, [15, 20, 20, 25, 60], uninterested: 4)
 
-  mug = stock(buyer, "Great Wave enamel mug", :homeware, Costs {
-    setup: 650,
-    unit: 4.10,
-    audience: 3_000,
-  })
+  mug = add_sample(
+    buyer,
+    "Great Wave enamel mug",
+    Costs { setup: 650, unit: 4.10, audience: 3_000 },
+    category: :homeware,
+    description: description,
+  )
 
   report_all(
     theo,
@@ -197,17 +250,21 @@ pub fn busy_shop() -> Text {
     uninterested: 7,
   )
 
-  _ = stock(buyer, "Botanical notebook", :stationery, Costs {
-    setup: 300,
-    unit: 2,
-    audience: 4_000,
-  })
+  _ = add_sample(
+    buyer,
+    "Botanical notebook",
+    Costs { setup: 300, unit: 2, audience: 4_000 },
+    category: :stationery,
+    description: description,
+  )
 
-  scarf = stock(buyer, "Water Lilies silk scarf", :clothing, Costs {
-    setup: 8_400,
-    unit: 14.50,
-    audience: 1_500,
-  })
+  scarf = add_sample(
+    buyer,
+    "Water Lilies silk scarf",
+    Costs { setup: 8_400, unit: 14.50, audience: 1_500 },
+    category: :clothing,
+    description: description,
+  )
 
   report_all(amara, scarf, [20, 25, 25, 30, 30, 30, 35, 35, 40, 40, 40, 40, 45], uninterested: 6)
   report_all(
@@ -217,12 +274,4 @@ pub fn busy_shop() -> Text {
     uninterested: 5,
   )
   scarf
-}
-
-pub fn stock(buyer: TestClient, name: Str, category: Category, costs: Costs) -> Text {
-  description = "Made for the spring exhibition, from a work in our own collection."
-  buyer.send(Server.samples.add(Details {
-    product: Product { name, category, description },
-    costs,
-  }))
 }

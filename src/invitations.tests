@@ -1,26 +1,15 @@
 // Scenes of what becomes of the waiting invitations when someone's account is changed.
 import tasks
 import test_tabs { css }
-import server/scenarios { Reply, TestClient, anonymous, checkpoint, wait }
+import server/scenarios { Reply, TestClient, anonymous, wait }
 import ./account
-import ./helpers { id_of, invited, mailed_code, signed_in }
+import ./helpers { accepts, id_of, invite, invited, signed_in }
 import ./main { play }
 import ./people
 import ./reset
 import ./roles { Role }
 
 with scenarios, test_tabs
-
-// Returns the code in the invitation's link.
-fn invite(buyer: TestClient, name: Str, role: Role) -> Text {
-  since = checkpoint()
-  buyer.send(Server.people.invite(name, "{name}@example.com", role))
-  mailed_code(name, since)
-}
-
-fn accepts(code: Str) -> Bool {
-  anonymous().post_call(Server.reset.set_password(code, "a-password")).status() == 200
-}
 
 fn names(buyer: TestClient) -> List<Text> { buyer.send(Server.people.list()).map(it => it.name) }
 

@@ -1,8 +1,9 @@
 // Scenes of answers that weren't counted, whose notices staff may have had no chance to read.
 import test_tabs { BoundingBox, BrowserTab, css, open_blank_tab, open_tab }
 import server/scenarios { becomes_true, wait }
-import ./account
-import ./helpers { add_sample, invited, offers, report_all, sign_in_by_form, signed_in }
+import ./helpers {
+  add_sample, end_session, invited, offers, report_all, sign_in_by_form, signed_in,
+}
 import ./main { play }
 import ./samples
 
@@ -91,14 +92,6 @@ type Threes = Int where 1 <= it <= 4
 type Spells = List<Spell> where it.size <= 3
 
 type Ending = reload | close_the_tab | dismiss_it | sign_out_slowly
-
-// The page finds out when it's next shown.
-fn end_session(tab: BrowserTab, name: Str) {
-  tab.hide()
-  signed_in(name).send(Server.account.change_password("a-password", "a-password"))
-  tab.show()
-  expect becomes_true(1s, () => tab.is_visible("Your session has ended."))
-}
 
 fn spend(tab: BrowserTab, sight: Sight, time: Duration) {
   match sight {

@@ -5,7 +5,7 @@ import server/scenarios { TestClient }
 import ../share/costs { Costs, PriceBreak, Quantity, UnitCost }
 import ./helpers {
   add_mug, add_sample, add_tote, change_costs, dot_position, downloaded_lines, headline, plain_tote,
-  profit_tab, quoted_tote, report_all, signed_in,
+  profit_tab, quoted_tote, report_all, signed_in, vase_costs,
 }
 import ./main { play }
 
@@ -141,8 +141,6 @@ test "an order that's rounded up onto a break keeps the cost that it had" {
     expect tab.texts(css("td"))[5..7] == ["100 at $10.00", "$996.00"]
   })
 }
-
-const vase_costs = Costs { setup: 500, unit: 10, audience: 1_000 }
 
 fn add_vase(buyer: TestClient, costs: Costs) -> Text {
   vase = add_sample(buyer, "Vase", costs)

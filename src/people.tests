@@ -1,9 +1,8 @@
 import tasks
 import test_tabs
-import server/scenarios { anonymous, checkpoint }
-import ./helpers { id_of, invited, mailed_code, signed_in }
+import server/scenarios { checkpoint }
+import ./helpers { accepts, id_of, invited, mailed_code, signed_in }
 import ./main { play }
-import ./reset
 
 test "the buyer invites someone, promotes them, demotes them and disables them"
     with scenarios, test_tabs {
@@ -13,7 +12,7 @@ test "the buyer invites someone, promotes them, demotes them and disables them"
     office.type("Their name", "ann")
     office.type("Their email", "ann@example.com")
     office.click("Invite")
-    anonymous().send(Server.reset.set_password(mailed_code("ann", since), "a-password"))
+    expect accepts(mailed_code("ann", since))
 
     office.click("Manage ann@example.com")
     office.click("Make buyer…")

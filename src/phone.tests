@@ -1,11 +1,9 @@
 // Scenes of what the notices cover on a small screen. These need a real browser's layout.
 import test_tabs { BoundingBox, BrowserTab, css }
 import server/scenarios { wait }
-import ../share/product { Product }
-import ./helpers { add_sample, invited, offers, signed_in, usual_costs }
+import ./helpers { add_sample, invited, offers, signed_in }
 import ./main { play }
 import ./people
-import ./samples { Details }
 
 with scenarios, test_tabs
 
@@ -49,8 +47,8 @@ fn covered(tab: BrowserTab) -> List<BoundingBox> {
 
 // A longer description puts the pad lower down.
 fn till(width: Int, description_size: Int) -> BrowserTab {
-  product = Product { name: "Mug", description: "blue ".repeat(description_size / 5) }
-  mug = signed_in("buyer").send(Server.samples.add(Details { product, costs: usual_costs }))
+  description = "blue ".repeat(description_size / 5)
+  mug = add_sample(signed_in("buyer"), "Mug", description: description)
   tab = invited("ann").open_tab("/samples/{mug}")
   tab.resize(width, 740)
   tab

@@ -3,7 +3,7 @@ import test_tabs { css }
 import server/scenarios
 import ../share/costs { Costs }
 import ../share/money { Price }
-import ./helpers { busy_shop, report_all, signed_in, stock }
+import ./helpers { add_sample, busy_shop, report_all, signed_in }
 import ./main { play }
 
 test "every screen fits a phone" with scenarios, test_tabs {
@@ -36,7 +36,7 @@ test "the profit screen draws the smallest and largest amounts" with scenarios, 
       Costs { setup: 0, unit: 0, audience: 100_000_000 },
       Costs { setup: 10_000_000, unit: 100_000, audience: 100_000_000 },
     )
-    vase = stock(buyer, "Vase", :other, costs)
+    vase = add_sample(buyer, "Vase", costs)
     highest: Price = each(0.01, 100_000)
     report_all(buyer, vase, [0.01, highest])
     tab = buyer.open_tab("/samples/{vase}?tab=profit")

@@ -1,29 +1,11 @@
 // Scenes of what fits across the screen. These need a real browser's layout.
-import test_tabs { BoundingBox, BrowserTab, css, open_blank_tab }
-import server/scenarios { TestClient, anonymous, checkpoint }
-import ./helpers { add_sample, are_apart_within, mailed_code, signed_in }
+import test_tabs { BoundingBox, BrowserTab, css }
+import server/scenarios
+import ./helpers { add_sample, are_apart_within, invited, open_on_device, signed_in }
 import ./main { play }
-import ./people
-import ./reset
 import ./roles { Role }
 
 with scenarios, test_tabs
-
-fn someone_named(name: Str, role: Role) -> TestClient {
-  (buyer, since) = (signed_in("buyer"), checkpoint())
-  buyer.send(Server.people.invite(name, "di@example.com", role))
-  anonymous().send(Server.reset.set_password(mailed_code("di", since), "a-password"))
-  signed_in("di")
-}
-
-// The look makes its text and controls larger on a touch screen.
-fn counter_on(user: TestClient, has_touch: Bool) -> BrowserTab {
-  user.open_tab("/", browser: "till").close()
-  tab = open_blank_tab("till")
-  if has_touch { tab.add_touch_screen() }
-  tab.visit("/")
-  tab
-}
 
 fn expect_bar_fits(tab: BrowserTab, width: Int, links: Int) {
   tab.resize(width, 740)
@@ -44,7 +26,7 @@ test "a card, the buyer's navigation and Sign out are whole, from a phone to a d
   play(() => {
     buyer = signed_in("buyer")
     _ = add_sample(buyer, "Water lilies silk scarf")
-    tab = counter_on(buyer, has_touch: each(false, true))
+    tab = open_on_device(buyer, "/", has_touch: each(false, true))
     for width in [360, 768, 769, 820, 900, 1_280] {
       expect_bar_fits(tab, width, links: 4)
       expect tab.texts(css("nav a")) == ["Counter", "Compare", "People", "Settings"]
@@ -72,7 +54,7 @@ test "the top bar fits at any width, however long the name of whoever is signed 
   )
 
   play(() => {
-    tab = counter_on(someone_named(name, role), has_touch: each(false, true))
+    tab = open_on_device(invited("di", role, full_name: name), "/", has_touch: each(false, true))
 
     // The layout changes after 768, and again after 960.
     for width in [768, 769, 960, 961, 1_920] { expect_bar_fits(tab, width, links) }

@@ -1,12 +1,11 @@
 // Scenes in which the buyer types costs, and then goes where a visitor may be looking on.
-import calls { Edit, Seen }
+import calls { Edit }
 import test_tabs { BrowserTab, TabStorageArea, css, open_tab, role }
-import server/scenarios { TestClient, becomes_true, wait }
+import server/scenarios { becomes_true, wait }
 import ../share/costs { Costs }
-import ./account
 import ./helpers {
-  add_mug, add_sample, details_for, invited, profit_tab, report_all, sign_in_by_form, signed_in,
-  usual_costs,
+  add_mug, add_sample, delete_sample, details_for, end_session, invited, profit_tab, report_all,
+  sign_in_by_form, signed_in, usual_costs,
 }
 import ./main { play }
 import ./samples
@@ -64,18 +63,6 @@ test "a price that was only tried gets no notice when the buyer switches tabs" {
 // What has become of the form by the time that the buyer leaves it.
 type Progress = typed | break_refused | saving_offline | typed_while_saving | clashed
 type Exit = by_link | by_back | sample_deleted | session_ended | signed_out
-
-fn delete(buyer: TestClient, id: Str) {
-  buyer.send(Server.samples.delete(Seen.of(buyer.send(Server.samples.one(id)))))
-}
-
-// The page finds out when it's next shown.
-fn end_session(tab: BrowserTab) {
-  tab.hide()
-  signed_in("buyer").send(Server.account.change_password("a-password", "a-password"))
-  tab.show()
-  expect becomes_true(1m, () => tab.is_visible("Your session has ended."))
-}
 
 fn open_form(tab: BrowserTab, is_editing: Bool) {
   tab.click("Counter")
@@ -138,7 +125,7 @@ test "however a sample's form is left, no other screen shows a cost, and none is
         match exit {
           :by_link => tab.click("Settings")
           :by_back => tab.back()
-          :sample_deleted => delete(buyer, tote)
+          :sample_deleted => delete_sample(buyer, tote)
           :signed_out => {
             tab.click("Sign out")
             wait(45s)
@@ -148,7 +135,7 @@ test "however a sample's form is left, no other screen shows a cost, and none is
           }
           :session_ended => {
             tab.set_network(:ok)
-            end_session(tab)
+            end_session(tab, "buyer")
             sign_in_by_form(tab, "buyer", "a-password")
           }
         }
@@ -202,7 +189,7 @@ test "a tried price gets no notice when new data takes its box away" {
     mug = add_mug(buyer)
     tab = profit_tab(buyer, mug)
     tab.type("Try a price", each("45", "abc"))
-    delete(buyer, mug)
+    delete_sample(buyer, mug)
     expect becomes_true(15s, () => tab.is_visible("Back to the counter"))
     expect not tab.is_visible("Dismiss")
   })
