@@ -4,58 +4,23 @@ restarts the server, and compares its forecast with one that's found by trying e
 no quote and with a full one. It reads the counter's cards with 500 more samples. It also sends the
 longest staircase and the longest list of breaks that fit in a request, to see that they're read
 quickly."""
-import contextlib
-import http.cookiejar
-import json
-import os
 import random
-import subprocess
 import tempfile
 import time
 import urllib.error
-import urllib.request
-import uuid
 from concurrent.futures import ThreadPoolExecutor
 from decimal import Decimal
 from fractions import Fraction
 
-EMAIL, PASSWORD = "buyer@example.com", "a-long-test-password"
+import built_server
+
 SETUP, UNIT, AUDIENCE = 300_000, 450, 1_000  # The costs are in cents.
 MINIMUM, BREAKS = 150, [(200, 430), (300, 400), (420, 310), (600, 290), (5_000, 50)]
 
-ORIGIN = os.environ["URL"]
-browser = urllib.request.build_opener(
-    urllib.request.ProxyHandler({}), urllib.request.HTTPCookieProcessor(http.cookiejar.CookieJar())
-)
 
-
-@contextlib.contextmanager
-def server(data):
-    settings = {"DATA": data, "ADMIN_EMAIL": EMAIL, "ADMIN_PASSWORD": PASSWORD}
-    process = subprocess.Popen([os.environ["PROGRAM"]], env=os.environ | settings)
-    try:
-        for _ in range(300):
-            with contextlib.suppress(OSError):
-                browser.open(f"{ORIGIN}/healthz", timeout=5)
-                break
-            time.sleep(0.1)
-        call("account/sign_in", email=EMAIL, password=PASSWORD)
-        yield
-    finally:
-        process.kill()
-        process.wait()
-
-
-def call(name, **arguments):
-    headers = {"Content-Type": "application/json", "Origin": ORIGIN, "Idempotency-Key": uuid.uuid4().hex}
-    body = json.dumps(arguments, separators=(",", ":")).encode()
-    request = urllib.request.Request(f"{ORIGIN}/_calls/{name}", body, headers)
-    return json.load(browser.open(request, timeout=30), parse_float=Decimal)
-
-
-def report(sample_id, answer):
+def report(buyer, sample_id, answer):
     offer = "no_interest" if answer is None else {"up_to": answer / 100}
-    call("answers/report", sample_id=sample_id, offer=offer)
+    buyer.call("answers/report", sample_id=sample_id, offer=offer)
 
 
 def cents(amount):
@@ -88,22 +53,22 @@ def check_forecast(forecast, answers, minimum=0, breaks=()):
     assert in_ranges and in_ranges == [price for price in profits if profits[price] >= 0]
 
 
-def check_cards(plain, busy_sample):
+def check_cards(buyer, plain, busy_sample):
     """The newest sample has enough answers too, so the unasked go before both."""
-    added = [call("samples/add", new=plain) for _ in range(500)]
+    added = [buyer.call("samples/add", new=plain) for _ in range(500)]
     for _ in range(30):
-        report(added[-1], 1_000)
-    cards = [(card["sample"]["id"], card["needs_answers"]) for card in call("cards/list")]
+        report(buyer, added[-1], 1_000)
+    cards = [(card["sample"]["id"], card["needs_answers"]) for card in buyer.call("cards/list")]
     assert cards == [(it, True) for it in reversed(added[:-1])] + [(added[-1], False), (busy_sample, False)]
 
 
-def seconds_to_refuse(seen, reason):
+def seconds_to_refuse(buyer, seen, reason):
     """Returns the least time of several tries, since the machine may be busy."""
     times = []
     for _ in range(5):
         began = time.monotonic()
         try:
-            call("samples/delete", seen=seen)
+            buyer.call("samples/delete", seen=seen)
         except urllib.error.HTTPError as refusal:
             times.append(time.monotonic() - began)
             assert reason in refusal.read().decode()
@@ -111,23 +76,23 @@ def seconds_to_refuse(seen, reason):
     return min(times)
 
 
-def check_longest_staircase(sample):
+def check_longest_staircase(buyer, sample):
     """Anyone who is signed in can send one, and it's read before they're asked to be the buyer."""
     size = 55_000
     steps = [{"price": at + 1, "buyers": size - at} for at in range(size)]
-    in_order = seconds_to_refuse(sample | {"demand": {"asked": size, "steps": steps}}, "changed_elsewhere")
+    in_order = seconds_to_refuse(buyer, sample | {"demand": {"asked": size, "steps": steps}}, "changed_elsewhere")
 
     # This one is as long to parse, but is refused at its first step.
-    out_of_order = seconds_to_refuse(sample | {"demand": {"asked": 0, "steps": steps}}, "seen.demand")
+    out_of_order = seconds_to_refuse(buyer, sample | {"demand": {"asked": 0, "steps": steps}}, "seen.demand")
     assert in_order < 4 * out_of_order, f"{in_order:.2f} s, against {out_of_order:.2f} s"
 
 
-def check_longest_quote(details):
+def check_longest_quote(buyer, details):
     """Comparing each pair of these would take minutes, so they have to be counted first."""
     size = 55_000
     breaks = [{"quantity": at + 1, "unit": size - at} for at in range(size)]
     try:
-        call("samples/add", new=details | {"costs": details["costs"] | {"unit": 100_000, "breaks": breaks}})
+        buyer.call("samples/add", new=details | {"costs": details["costs"] | {"unit": 100_000, "breaks": breaks}})
     except urllib.error.HTTPError as refusal:
         assert "at most five" in refusal.read().decode()
     else:
@@ -142,17 +107,17 @@ def main():
     plain = {"product": {"name": "Mug"}, "costs": costs}
 
     with tempfile.TemporaryDirectory() as data:
-        with server(data), ThreadPoolExecutor(4) as tills:
-            mug = call("samples/add", new=plain)
-            list(tills.map(lambda answer: report(mug, answer), answers))
-        with server(data):
-            forecast = call("forecasts/one", id=mug)
-            check_longest_staircase(forecast["sample"])
-            check_longest_quote(plain)
-            call("samples/update", id=mug, change={"was": plain, "now": plain | {"costs": costs | quote}})
-        with server(data):
-            quoted_forecast = call("forecasts/one", id=mug)
-            check_cards(plain, mug)
+        with built_server.running(data) as buyer, ThreadPoolExecutor(4) as tills:
+            mug = buyer.call("samples/add", new=plain)
+            list(tills.map(lambda answer: report(buyer, mug, answer), answers))
+        with built_server.running(data) as buyer:
+            forecast = buyer.call("forecasts/one", id=mug)
+            check_longest_staircase(buyer, forecast["sample"])
+            check_longest_quote(buyer, plain)
+            buyer.call("samples/update", id=mug, change={"was": plain, "now": plain | {"costs": costs | quote}})
+        with built_server.running(data) as buyer:
+            quoted_forecast = buyer.call("forecasts/one", id=mug)
+            check_cards(buyer, plain, mug)
 
     check_forecast(forecast, answers)
     check_forecast(quoted_forecast, answers, MINIMUM, BREAKS)
