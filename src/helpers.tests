@@ -132,6 +132,14 @@ pub fn add_tote(buyer: TestClient, costs: Costs) -> Text {
 
 // ## Using the page
 
+// Returns the buyer, a mug's id, and Ann's tab with that mug open.
+pub fn at_the_till() -> (TestClient, Text, BrowserTab) {
+  buyer = signed_in("buyer")
+  mug = add_sample(buyer, "Mug")
+  tab = invited("ann").open_tab("/samples/{mug}")
+  (buyer, mug, tab)
+}
+
 // Opens a tab on a device of its own. The look makes its text and controls larger on a touch
 // screen.
 pub fn open_on_device(
@@ -179,6 +187,8 @@ pub fn profit_tab(user: TestClient, id: Str) -> BrowserTab {
 }
 
 // ## Reading the page
+
+pub fn shows(tab: BrowserTab, text: Str) -> Bool { tab.has_text(css("body"), text) }
 
 pub fn headline(tab: BrowserTab) -> List<Text> { tab.texts(css(".stats:not(.order) dd")) }
 

@@ -1,13 +1,193 @@
-// Scenes of answers that weren't counted, whose notices staff may have had no chance to read.
+// Staff are told by name of an answer or an Undo that wasn't saved, or may not have been.
+import test_server
 import test_tabs { BoundingBox, BrowserTab, css, open_blank_tab, open_tab }
 import server/scenarios { becomes_true, wait }
+import ../share/demand { Offer }
 import ./helpers {
-  add_sample, end_session, invited, offers, report_all, sign_in_by_form, signed_in,
+  add_sample, at_the_till, delete_sample, end_session, enter, invited, offers, report_all, shows,
+  sign_in_by_form, signed_in,
 }
 import ./main { play }
 import ./samples
 
 with scenarios, test_tabs
+
+// ## What staff are told
+
+test "after a tap that's in doubt, the same tap is counted as another visitor" {
+  play(() => {
+    (buyer, mug, tab) = at_the_till()
+    (offer, text) = each((Offer.no_interest, "No interest"), (Offer.up_to(13), "$13.00"))
+    tab.set_network(:lost_reply(test_server.every_time))
+    enter(tab, offer)
+    wait(1m)
+    tab.set_network(:ok)
+    wait(10m)
+    expect shows(tab, "May not be counted: {text} for Mug. Look under Answers")
+
+    enter(tab, offer)
+    expect tab.is_visible("Recorded: {text}") and offers(buyer, mug) == [offer, offer]
+    tab.click("Undo")
+    expect offers(buyer, mug) == [offer]
+  })
+}
+
+test "after a tap that never arrived, the same tap is counted at once" {
+  play(() => {
+    (buyer, mug, tab) = at_the_till()
+    tab.set_network(each(:lost_request(test_server.every_time), :offline))
+    tab.click("No interest")
+    wait(1m)
+    tab.set_network(:ok)
+    wait(10m)
+    expect shows(tab, "counted: No interest for Mug.") and offers(buyer, mug).is_empty()
+    tab.click("No interest")
+    expect tab.is_visible("Recorded: No interest") and offers(buyer, mug) == [:no_interest]
+  })
+}
+
+test "staff are told of each answer that couldn't be sent, until they dismiss it" {
+  play(() => {
+    (buyer, mug, tab) = at_the_till()
+    tab.set_network(:offline)
+    for offer in [Offer.up_to(10), :up_to(13)] { enter(tab, offer) }
+    expect not tab.is_visible("Recorded: $10.00")
+    wait(1m)
+    tab.set_network(:ok)
+    tab.click("No interest")
+    wait(10m)
+    expect shows(tab, "Not counted: $10.00 for Mug. The server can't be reached")
+    expect shows(tab, "Not counted: $13.00 for Mug. The server can't be reached")
+    expect offers(buyer, mug) == [:no_interest]
+  })
+}
+
+test "staff whose session had ended are told which answer was lost, once they sign in again" {
+  play(() => {
+    (buyer, ann) = (signed_in("buyer"), invited("ann"))
+    mug = add_sample(buyer, "Mug")
+    tab = ann.open_tab("/samples/{mug}")
+    tab.set_network(:late_request(2s))
+    tab.click("$10")
+    _ = ann.post("/_calls/sign_out", "")
+    wait(20s)
+    sign_in_by_form(tab, "ann", "a-password")
+    expect shows(tab, "Not counted: $10.00 for Mug.") and offers(buyer, mug).is_empty()
+  })
+}
+
+test "staff are told if a reload lost an answer that was waiting its turn" {
+  play(() => {
+    (buyer, mug, tab) = at_the_till()
+    tab.set_network(:late_request(2s))
+    tab.click("$10")
+    tab.click("No interest")
+    tab.reload()
+    wait(20s)
+    expect shows(tab, "Your last change wasn't saved") and offers(buyer, mug) == [:up_to(10)]
+  })
+}
+
+test "staff are told by name of each answer that a reload may have lost" {
+  play(() => {
+    (buyer, mug, tab) = at_the_till()
+    tab.set_network(:late_request(2s))
+    for offer in [Offer.up_to(10), :up_to(13), :no_interest] { enter(tab, offer) }
+    tab.reload()
+    wait(20s)
+    expect offers(buyer, mug) == [:up_to(10)]
+    expect shows(tab, "May not be counted: $13.00 for Mug. Look under Answers")
+    expect shows(tab, "May not be counted: No interest for Mug. Look under Answers")
+
+    // They're told once, or they might report those visitors a second time.
+    tab.reload()
+    expect not shows(tab, "counted")
+  })
+}
+
+test "staff are told if the buyer deleted the sample just before their answer came" {
+  play(() => {
+    (buyer, mug, tab) = at_the_till()
+    tab.set_network(:late_request(2s))
+    tab.click("$10")
+    delete_sample(buyer, mug)
+    wait(8s)
+    expect shows(tab, "Not counted: $10.00 for Mug. That sample isn't here.")
+  })
+}
+
+test "staff are told if the buyer put the sample away just before their answer came" {
+  play(() => {
+    (buyer, mug, tab) = at_the_till()
+    tab.set_network(:late_request(2s))
+    tab.click("$10")
+    buyer.send(Server.samples.set_on_counter(mug, false))
+    wait(8s)
+    expect tab.has_text(css("body"), "taken off the counter, so that answer wasn't saved.")
+    expect offers(buyer, mug).is_empty() and not tab.is_visible("Record")
+  })
+}
+
+test "staff are told which answer is still counted if Undo fails" {
+  play(() => {
+    (buyer, mug, tab) = at_the_till()
+    tab.click("$10")
+    tab.set_network(:offline)
+    tab.click("Undo")
+    wait(1m)
+    tab.set_network(:ok)
+    wait(10m)
+    expect offers(buyer, mug) == [:up_to(10)]
+    expect shows(tab, "Still counted: $10.00 for Mug.")
+  })
+}
+
+test "staff are told why an answer is still counted if its sample is put away before Undo arrives" {
+  play(() => {
+    (buyer, mug, tab) = at_the_till()
+    tab.click("$10")
+    tab.set_network(:late_request(2s))
+    tab.click("Undo")
+    buyer.send(Server.samples.set_on_counter(mug, false))
+    wait(8s)
+    expect shows(
+      tab,
+      "Still counted: $10.00 for Mug. This sample is off the counter, so only the buyer can remove its answers.",
+    )
+    expect offers(buyer, mug) == [:up_to(10)]
+  })
+}
+
+// ## A notice comes back until it has been read
+
+test "an answer that fails while staff are signing out is named when they next sign in" {
+  play(() => {
+    (_, _, tab) = at_the_till()
+    tab.set_network(:offline)
+    tab.click("$10")
+    tab.click("Sign out")
+    wait(1m)
+    tab.set_network(:ok)
+    tab.visit("/")
+    expect not shows(tab, "Mug")
+    sign_in_by_form(tab, "ann", "a-password")
+    expect shows(tab, "counted: $10.00 for Mug.")
+  })
+}
+
+test "a notice that came just before the tab was closed is shown again" {
+  play(() => {
+    (buyer, ann) = (signed_in("buyer"), invited("ann"))
+    mug = add_sample(buyer, "Mug")
+    tab = ann.open_tab("/samples/{mug}")
+    tab.set_network(:offline)
+    tab.click("$10")
+    expect becomes_true(1m, () => shows(tab, "Not counted"))
+    tab.set_network(:ok)
+    tab.close()
+    expect shows(ann.open_tab("/"), "Not counted: $10.00 for Mug.")
+  })
+}
 
 // Returns the answers that the page says weren't counted, such as "$5.00 for Mug".
 fn named(tab: BrowserTab) -> List<Text> {
