@@ -5,7 +5,8 @@ import server/scenarios { TestClient }
 import ../share/costs { Costs }
 import ../share/money { Currency, Money, Price }
 import ./helpers {
-  add_sample, are_apart_within, headline, offers, open_on_device, report_all, signed_in,
+  add_largest_loss, add_sample, add_tote, are_apart_within, headline, offers, open_on_device,
+  profit_tab, quoted_tote, report_all, signed_in,
 }
 import ./main { play }
 import ./shop
@@ -173,5 +174,36 @@ test "so can the least and the most that the limits allow, and a long break-even
     tab.click(role(:tab, "Profit"))
     expect tab.count(css(".plot")) == 2
     expect_charts_fit(tab)
+  })
+}
+
+test "every figure of Price by price can be read without scrolling sideways" {
+  set_time_limit(2m)
+  play(() => {
+    buyer = signed_in("buyer")
+    (id, rows) = if each(true, false) {
+      (
+        add_tote(buyer, quoted_tote),
+        "Best $9.00 | 3 of 4 | 300 | 500 at $2.20 | $1,500.00 | $16.00 | 1 of 4 | 100 | 100 at $6.00 | $900.00",
+      )
+    } else {
+      (
+        add_largest_loss(buyer),
+        "$100,000.00 | 1 of 1 | 1 | 100,000,000 at $100,000.00 | -$10,000,009,900,000.00",
+      )
+    }
+
+    tab = profit_tab(buyer, id)
+    tab.resize(360, 740)
+    expect not tab.overflows_horizontally(css("html"))
+    for width in [360, 414, 600, 820, 1_280] {
+      tab.resize(width, 740)
+      expect tab.texts(css("td")).join(" | ") == rows
+      expect not tab.overflows_horizontally(css("main"))
+      card = tab.bounding_box(css(".card:has(table)"))
+      for figure in tab.bounding_boxes(css("td, td > span")) {
+        expect card.x <= figure.x and figure.x + figure.width <= card.x + card.width
+      }
+    }
   })
 }

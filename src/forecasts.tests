@@ -1,10 +1,7 @@
 // Scenes that read back the buyer's figures, and compare them with answers worked out by hand.
 import test_tabs { css, role }
 import server/scenarios { becomes_true, wait }
-import ./helpers {
-  add_mug, add_sample, change_costs, dot_position, downloaded_lines, headline, id_of, invited,
-  profit_tab, report_all, signed_in, vase_costs,
-}
+import ./helpers { add_mug, add_sample, change_costs, dot_position, downloaded_lines, headline, id_of, invited, profit_tab, report_all, signed_in, vase_costs }
 import ./main { play }
 import ./people
 

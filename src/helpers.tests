@@ -5,9 +5,7 @@
 // the result, or fails as it would on the page. `post_call` returns the whole reply.
 import calls { Edit, Seen }
 import test_tabs { BoundingBox, BrowserTab, css, open_blank_tab }
-import server/scenarios {
-  Checkpoint, TestClient, anonymous, as_user, becomes_true, checkpoint, last_as_reply,
-}
+import server/scenarios { Checkpoint, TestClient, anonymous, as_user, becomes_true, checkpoint, last_as_reply }
 import ../share/costs { Costs, PriceBreak, SetupCost }
 import ../share/demand { Offer }
 import ../share/money { Price }
@@ -128,6 +126,13 @@ pub fn add_tote(buyer: TestClient, costs: Costs) -> Text {
   tote = add_sample(buyer, "Tote", costs)
   report_all(buyer, tote, [9, 9, 16], uninterested: 1)
   tote
+}
+
+pub fn add_largest_loss(buyer: TestClient) -> Text {
+  costs = Costs { setup: 10_000_000, unit: 100_000, audience: 1, minimum: 100_000_000 }
+  crown = add_sample(buyer, "Crown", costs)
+  report_all(buyer, crown, [100_000])
+  crown
 }
 
 // ## Using the page

@@ -3,10 +3,7 @@ import test_server
 import test_tabs { BoundingBox, BrowserTab, css, open_blank_tab, open_tab }
 import server/scenarios { becomes_true, wait }
 import ../share/demand { Offer }
-import ./helpers {
-  add_sample, at_the_till, delete_sample, end_session, enter, invited, offers, report_all, shows,
-  sign_in_by_form, signed_in,
-}
+import ./helpers { add_sample, at_the_till, delete_sample, end_session, enter, invited, offers, report_all, shows, sign_in_by_form, signed_in }
 import ./main { play }
 import ./samples
 

@@ -4,8 +4,8 @@ import test_tabs { BrowserTab, css }
 import server/scenarios { TestClient }
 import ../share/costs { Costs, PriceBreak, Quantity, UnitCost }
 import ./helpers {
-  add_mug, add_sample, add_tote, change_costs, dot_position, downloaded_lines, headline, plain_tote,
-  profit_tab, quoted_tote, report_all, signed_in, vase_costs,
+  add_largest_loss, add_mug, add_sample, add_tote, change_costs, dot_position, downloaded_lines,
+  headline, plain_tote, profit_tab, quoted_tote, report_all, signed_in, vase_costs,
 }
 import ./main { play }
 
@@ -189,13 +189,6 @@ test "with a minimum to pay for anyway, the smallest loss can be below the unit 
   })
 }
 
-fn add_largest_loss(buyer: TestClient) -> Text {
-  costs = Costs { setup: 10_000_000, unit: 100_000, audience: 1, minimum: 100_000_000 }
-  crown = add_sample(buyer, "Crown", costs)
-  report_all(buyer, crown, [100_000])
-  crown
-}
-
 test "the largest loss is exact" {
   play(() => {
     buyer = signed_in("buyer")
@@ -220,36 +213,5 @@ test "Compare and the spreadsheet give the order, unless no price is named" {
       "Tote,USD,100.00,6.00,400,4,9.00,300,1500.00,4.00 to 16.00,50,250 at 4.00 and 500 at 2.20,500,2.20,200",
       "Vase,USD,500.00,10.00,1000,1,,,,,10,3000 at 4.00,,,",
     ]
-  })
-}
-
-test "every figure of Price by price can be read without scrolling sideways" {
-  set_time_limit(2m)
-  play(() => {
-    buyer = signed_in("buyer")
-    (id, rows) = if each(true, false) {
-      (
-        add_tote(buyer, quoted_tote),
-        "Best $9.00 | 3 of 4 | 300 | 500 at $2.20 | $1,500.00 | $16.00 | 1 of 4 | 100 | 100 at $6.00 | $900.00",
-      )
-    } else {
-      (
-        add_largest_loss(buyer),
-        "$100,000.00 | 1 of 1 | 1 | 100,000,000 at $100,000.00 | -$10,000,009,900,000.00",
-      )
-    }
-
-    tab = profit_tab(buyer, id)
-    tab.resize(360, 740)
-    expect not tab.overflows_horizontally(css("html"))
-    for width in [360, 414, 600, 820, 1_280] {
-      tab.resize(width, 740)
-      expect tab.texts(css("td")).join(" | ") == rows
-      expect not tab.overflows_horizontally(css("main"))
-      card = tab.bounding_box(css(".card:has(table)"))
-      for figure in tab.bounding_boxes(css("td, td > span")) {
-        expect card.x <= figure.x and figure.x + figure.width <= card.x + card.width
-      }
-    }
   })
 }

@@ -1,9 +1,7 @@
 import test_tabs { css }
 import server/scenarios { anonymous, wait }
 import ./answers
-import ./helpers {
-  add_sample, asked_about, details_for, invited, report_all, signed_in, usual_costs,
-}
+import ./helpers { add_sample, asked_about, details_for, invited, report_all, signed_in, usual_costs }
 import ./main { play }
 
 with scenarios

@@ -3,10 +3,7 @@ import calls { Edit }
 import test_tabs { BrowserTab, TabStorageArea, css, open_tab, role }
 import server/scenarios { becomes_true, wait }
 import ../share/costs { Costs }
-import ./helpers {
-  add_mug, add_sample, delete_sample, details_for, end_session, invited, profit_tab, report_all,
-  sign_in_by_form, signed_in, usual_costs,
-}
+import ./helpers { add_mug, add_sample, delete_sample, details_for, end_session, invited, profit_tab, report_all, sign_in_by_form, signed_in, usual_costs }
 import ./main { play }
 import ./samples
 

@@ -1,11 +1,33 @@
-// Scenes of what fits across the screen. These need a real browser's layout.
+// Scenes of whether the screens, the cards and the top bar fit. These need a real browser's layout.
 import test_tabs { BoundingBox, BrowserTab, css }
 import server/scenarios
-import ./helpers { add_sample, are_apart_within, invited, open_on_device, signed_in }
+import ./helpers { add_sample, are_apart_within, busy_shop, invited, open_on_device, signed_in }
 import ./main { play }
 import ./roles { Role }
 
 with scenarios, test_tabs
+
+test "every screen fits a phone" {
+  set_time_limit(2m)
+  play(() => {
+    scarf = busy_shop()
+    tab = signed_in("buyer").open_tab("/")
+    tab.resize(360, 740)
+    for address in [
+      "/",
+      "/samples/{scarf}",
+      "/samples/{scarf}/edit",
+      "/samples/{scarf}?tab=answers",
+      "/samples/{scarf}?tab=profit",
+      "/compare",
+      "/people",
+      "/account",
+    ] {
+      tab.visit(address)
+      expect not tab.overflows_horizontally(css("html"))
+    }
+  })
+}
 
 fn expect_bar_fits(tab: BrowserTab, width: Int, links: Int) {
   tab.resize(width, 740)

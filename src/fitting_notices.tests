@@ -1,4 +1,4 @@
-// Scenes of what the notices cover on a small screen. These need a real browser's layout.
+// Scenes of whether notices fit, and what they cover. These need a real browser's layout.
 import test_tabs { BoundingBox, BrowserTab, css }
 import server/scenarios { wait }
 import ./helpers { add_sample, invited, offers, signed_in }

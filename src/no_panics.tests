@@ -1,4 +1,4 @@
-// Scenes in a shop with realistic data.
+// The page keeps drawing, whatever the amounts are and whatever is pressed.
 import test_tabs { css }
 import server/scenarios
 import ../share/costs { Costs }
@@ -6,29 +6,9 @@ import ../share/money { Price }
 import ./helpers { add_sample, busy_shop, report_all, signed_in }
 import ./main { play }
 
-test "every screen fits a phone" with scenarios, test_tabs {
-  set_time_limit(2m)
-  play(() => {
-    scarf = busy_shop()
-    tab = signed_in("buyer").open_tab("/")
-    tab.resize(360, 740)
-    for address in [
-      "/",
-      "/samples/{scarf}",
-      "/samples/{scarf}/edit",
-      "/samples/{scarf}?tab=answers",
-      "/samples/{scarf}?tab=profit",
-      "/compare",
-      "/people",
-      "/account",
-    ] {
-      tab.visit(address)
-      expect not tab.overflows_horizontally(css("html"))
-    }
-  })
-}
+with scenarios, test_tabs
 
-test "the profit screen draws the smallest and largest amounts" with scenarios, test_tabs {
+test "the profit screen draws the smallest and largest amounts" {
   play(() => {
     buyer = signed_in("buyer")
     costs = each(
@@ -45,7 +25,7 @@ test "the profit screen draws the smallest and largest amounts" with scenarios, 
   })
 }
 
-test "nothing that the buyer clicks or types makes the page panic" with scenarios, test_tabs {
+test "nothing that the buyer clicks or types makes the page panic" {
   set_time_limit(2m)
   play(() => {
     scarf = busy_shop()
