@@ -1,3 +1,4 @@
+// Scenes of the counter's cards, with their badges and their order.
 import test_tabs { BrowserTab, css }
 import server/scenarios { TestClient, anonymous, becomes_true }
 import ../share/money { Price }
@@ -12,6 +13,35 @@ fn times(count: Size, price: Price) -> List<Price> { List.filled(count, price) }
 
 fn sent_to(user: TestClient) -> List<(Text, Bool)> {
   user.send(Server.cards.list()).map(card => (card.sample.product.name, card.needs_answers))
+}
+
+test "staff see the buyer's samples, newest first" with test_tabs {
+  play(() => {
+    (buyer, tab) = (signed_in("buyer"), invited("ann").open_tab("/"))
+    expect tab.is_visible("Nothing is on the counter")
+    _ = add_sample(buyer, "Mug")
+    _ = add_sample(buyer, "Tote")
+    tab.reload()
+    expect tab.texts(css(".sample-card h3")) == ["Tote", "Mug"]
+  })
+}
+
+test "each card on the counter sums up its own sample" with test_tabs {
+  play(() => {
+    buyer = signed_in("buyer")
+    report_all(buyer, add_sample(buyer, "Mug"), [8, 12.50, 20], uninterested: 1)
+    report_all(buyer, add_sample(buyer, "Tote"), [30], uninterested: 2)
+    _ = add_sample(buyer, "Vase")
+    tab = invited("ann").open_tab("/")
+    expect tab.texts(css(".summary"))
+      == ["No answers yet", "1 of 3 interested", "Half would pay $12.50"]
+    expect tab.texts(css(".heading p"))
+      == ["0 visitors asked", "3 visitors asked", "4 visitors asked"]
+
+    // The tote's one step is a third of the way up, since the uninterested count too.
+    expect tab.attribute(css(".sample-card:nth-child(2) polyline"), "points")
+      == "0,66.67 75,66.67 75,100"
+  })
 }
 
 test "cards that need answers come first, each group is newest first, and a stranger gets none" {

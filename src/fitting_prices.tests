@@ -4,10 +4,7 @@ import test_tabs { BoundingBox, BrowserTab, css, role }
 import server/scenarios { TestClient }
 import ../share/costs { Costs }
 import ../share/money { Currency, Money, Price }
-import ./helpers {
-  add_largest_loss, add_sample, add_tote, are_apart_within, headline, offers, open_on_device,
-  profit_tab, quoted_tote, report_all, signed_in,
-}
+import ./helpers { add_largest_loss, add_sample, add_tote, are_apart_within, headline, offers, open_on_device, profit_tab, quoted_tote, report_all, signed_in }
 import ./main { play }
 import ./shop
 

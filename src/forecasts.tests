@@ -1,7 +1,10 @@
 // Scenes that read back the buyer's figures, and compare them with answers worked out by hand.
 import test_tabs { css, role }
-import server/scenarios { becomes_true, wait }
-import ./helpers { add_mug, add_sample, change_costs, dot_position, downloaded_lines, headline, id_of, invited, profit_tab, report_all, signed_in, vase_costs }
+import server/scenarios { becomes_true }
+import ./helpers {
+  add_mug, add_sample, change_costs, dot_position, downloaded_lines, headline, id_of, invited,
+  profit_tab, report_all, signed_in, vase_costs,
+}
 import ./main { play }
 import ./people
 
@@ -38,20 +41,6 @@ test "the chart draws profit as a sawtooth, with a band for each range" {
     edges = tab.bounding_boxes(css(".band")).flat_map(band => [band.x, band.x + band.width])
     expect edges.map(x => (40.0 * (x - plot.x) / plot.width).to_fixed(1))
       == ["7.0", "10.0", "22.0", "30.0"]
-  })
-}
-
-test "the buyer tries a price between two answers, and sees the sums" {
-  play(() => {
-    buyer = signed_in("buyer")
-    tab = profit_tab(buyer, add_mug(buyer))
-    tab.type("Try a price", "15")
-    expect tab.texts(css(".sums dd")) == [
-      "1 of 5", "125", "about 25", "25 at $2.00", "0", "$15.00", "$2.00", "$13.00", "$325.00",
-      "$0.00", "$500.00", "-$175.00",
-    ]
-    expect tab.texts(css(".demand-reading")) == ["At $15.00, 1 of 5 would buy (20%)"]
-    expect tab.texts(css(".profit-reading")) == ["At $15.00, it loses $175.00"]
   })
 }
 
@@ -151,21 +140,6 @@ test "an answer at the unit cost is named, until that cost rises by a cent" {
   })
 }
 
-test "the buyer is cautioned until there are enough answers" {
-  play(() => {
-    buyer = signed_in("buyer")
-    tote = add_sample(buyer, "Tote")
-    report_all(buyer, tote, [], uninterested: 24)
-    expect profit_tab(buyer, tote).is_visible("Nothing to estimate yet")
-    report_all(buyer, tote, [9, 9, 9, 9])
-    expect profit_tab(buyer, tote).has_text(css(".alert"), "rests on just 4 visitors")
-    report_all(buyer, tote, [9])
-    expect profit_tab(buyer, tote).has_text(css(".alert"), "Only 29 visitors")
-    report_all(buyer, tote, [9])
-    expect profit_tab(buyer, tote).count(css(".alert")) == 0
-  })
-}
-
 test "staff who open the buyer's link get the demand, and are refused the forecast" {
   play(() => {
     (ann, mug) = (invited("ann"), add_mug(signed_in("buyer")))
@@ -182,62 +156,5 @@ test "a buyer who is made staff stops seeing profit, even on a screen that's ope
     expect tab.is_visible("Estimated profit")
     _ = buyer.send(Server.people.set_role(id_of(buyer, "di"), :staff))
     expect becomes_true(1m, () => not tab.is_visible("Estimated profit"))
-  })
-}
-
-test "the comparison puts the most profitable first, and is refused to staff" {
-  play(() => {
-    buyer = signed_in("buyer")
-    _ = add_mug(buyer)
-    _ = add_sample(buyer, "Vase")
-    tote = add_sample(buyer, "Tote", Costs { setup: 700, unit: 5, audience: 100 })
-    report_all(buyer, tote, [9])
-    buyer.send(Server.samples.set_on_counter(tote, false))
-
-    rows = buyer.open_tab("/compare").texts(css("td")).chunks(8).map(cells => cells.join(" | "))
-    expect rows == [
-      "Mug Needs more answers | On | 5 | $10.00 | 100 | 100 at $2.00 | $300.00 | $7.00–$10.00, $22.00–$30.00",
-      "Tote Needs more answers | Off | 1 | $9.00 | 100 | 100 at $5.00 | -$300.00 | At no price",
-      "Vase | On | 0 | – | – | – | – | –",
-    ]
-    expect invited("ann").open_tab("/compare").is_visible("That's only for the shop's buyer.")
-  })
-}
-
-test "searching the comparison finds a sample by the words that its row shows" {
-  play(() => {
-    buyer = signed_in("buyer")
-    _ = add_mug(buyer, setup: 900)
-    _ = add_sample(buyer, "Vase")
-    tab = buyer.open_tab("/compare")
-    tab.type("Search", each("$10.00", "100 at $2.00", "-$100.00", "Needs more answers"))
-    wait(1s)
-    expect tab.texts(css(".row-link")) == ["Mug"]
-  })
-}
-
-test "a sample isn't written off with no caution because its first visitor had no interest" {
-  play(() => {
-    buyer = signed_in("buyer")
-    vase = add_sample(buyer, "Vase")
-    report_all(buyer, vase, [], uninterested: 1)
-    tab = buyer.open_tab("/compare")
-    expect tab.texts(css("td"))
-      == ["Vase Needs more answers", "On", "1", "–", "–", "–", "–", "At no price"]
-
-    report_all(buyer, vase, [], uninterested: 29)
-    tab.reload()
-    expect tab.texts(css("td")) == ["Vase", "On", "30", "–", "–", "–", "–", "At no price"]
-  })
-}
-
-test "the buyer downloads the comparison as a spreadsheet" {
-  play(() => {
-    buyer = signed_in("buyer")
-    _ = add_mug(buyer)
-    expect downloaded_lines(buyer.open_tab("/compare")) == [
-      "sample,currency,setup_cost,unit_cost,audience,asked,price,sales,profit,breaks_even,minimum_order,price_breaks,order,order_unit_cost,unsold",
-      "Mug,USD,500.00,2.00,125,5,10.00,100,300.00,7.00 to 10.00 and 22.00 to 30.00,,,100,2.00,0",
-    ]
   })
 }

@@ -216,15 +216,3 @@ test "two buyers' edits that are each valid aren't merged into a quote that isn'
     expect saved_costs(buyer, tote) == Costs { ..plain_tote, minimum: 300 }
   })
 }
-
-test "a quote that was typed and not saved isn't kept on the device" {
-  play(() => {
-    buyer = signed_in("buyer")
-    tab = buyer.open_tab("/samples/{add_tote(buyer, quoted_tote)}/edit")
-    tab.type("Minimum order (optional)", "123")
-    tab.type("Break 2 quantity", "4321")
-    wait(5s)
-    tab.reload()
-    expect tab.value("Minimum order (optional)") == "50" and not tab.screen().contains("4321")
-  })
-}

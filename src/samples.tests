@@ -1,21 +1,12 @@
 import test_tabs { css }
-import server/scenarios { anonymous, wait }
+import server/scenarios { anonymous }
 import ./answers
-import ./helpers { add_sample, asked_about, details_for, invited, report_all, signed_in, usual_costs }
+import ./helpers {
+  add_sample, asked_about, details_for, invited, report_all, signed_in, usual_costs,
+}
 import ./main { play }
 
 with scenarios
-
-test "staff see the buyer's samples, newest first" with test_tabs {
-  play(() => {
-    (buyer, tab) = (signed_in("buyer"), invited("ann").open_tab("/"))
-    expect tab.is_visible("Nothing is on the counter")
-    _ = add_sample(buyer, "Mug")
-    _ = add_sample(buyer, "Tote")
-    tab.reload()
-    expect tab.texts(css(".sample-card h3")) == ["Tote", "Mug"]
-  })
-}
 
 test "staff can't add a sample, edit one or read its costs, and a stranger can't see any" {
   play(() => {
@@ -64,18 +55,6 @@ test "the buyer adds a sample, is told of a mistake, and then edits it" with tes
     expect tab.texts(css("h1")) == ["Cup"]
     saved = buyer.send(Server.samples.details(buyer.send(Server.samples.list())[0].id))
     expect saved == details_for("Cup", Costs { setup: 500, unit: 3.25, audience: 2_000 })
-  })
-}
-
-test "costs that were typed and not saved aren't kept on the device" with test_tabs {
-  play(() => {
-    buyer = signed_in("buyer")
-    mug = add_sample(buyer, "Mug")
-    tab = buyer.open_tab(each("/samples/{mug}/edit", "/samples/new"))
-    tab.type("Setup cost", "4321")
-    wait(5s)
-    tab.reload()
-    expect not tab.value("Setup cost").contains("4321")
   })
 }
 

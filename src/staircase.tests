@@ -41,21 +41,3 @@ test "pointing at the staircase reads off the nearest step, and the arrow keys m
     expect tab.texts(css(".demand-reading")) == ["At $8.00, 4 of 5 would buy (80%)"]
   })
 }
-
-test "each card on the counter sums up its own sample" {
-  play(() => {
-    buyer = signed_in("buyer")
-    report_all(buyer, add_sample(buyer, "Mug"), [8, 12.50, 20], uninterested: 1)
-    report_all(buyer, add_sample(buyer, "Tote"), [30], uninterested: 2)
-    _ = add_sample(buyer, "Vase")
-    tab = invited("ann").open_tab("/")
-    expect tab.texts(css(".summary"))
-      == ["No answers yet", "1 of 3 interested", "Half would pay $12.50"]
-    expect tab.texts(css(".heading p"))
-      == ["0 visitors asked", "3 visitors asked", "4 visitors asked"]
-
-    // The tote's one step is a third of the way up, since the uninterested count too.
-    expect tab.attribute(css(".sample-card:nth-child(2) polyline"), "points")
-      == "0,66.67 75,66.67 75,100"
-  })
-}

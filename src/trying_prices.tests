@@ -1,8 +1,8 @@
 // Scenes of the box in which the buyer tries a price.
-import test_tabs { BrowserTab, css, open_blank_tab }
-import server/scenarios
+import test_tabs { BrowserTab, css, open_blank_tab, role }
+import server/scenarios { becomes_true }
 import ../share/money { Money }
-import ./helpers { add_mug, headline, profit_tab, sign_in_by_form, signed_in }
+import ./helpers { add_mug, delete_sample, headline, profit_tab, sign_in_by_form, signed_in }
 import ./main { play }
 
 with scenarios, test_tabs
@@ -26,6 +26,20 @@ fn answer(tab: BrowserTab) -> List<Text> {
 
 const at_10: List<Text> = ["$10.00", "$300.00", "$10.00", "$300.00", "$10.00", "4 of 5"]
 const at_15: List<Text> = ["$15.00", "-$175.00", "$15.00", "$175.00", "$15.00", "1 of 5"]
+
+test "the buyer tries a price between two answers, and sees the sums" {
+  play(() => {
+    buyer = signed_in("buyer")
+    tab = profit_tab(buyer, add_mug(buyer))
+    tab.type("Try a price", "15")
+    expect tab.texts(css(".sums dd")) == [
+      "1 of 5", "125", "about 25", "25 at $2.00", "0", "$15.00", "$2.00", "$13.00", "$325.00",
+      "$0.00", "$500.00", "-$175.00",
+    ]
+    expect tab.texts(css(".demand-reading")) == ["At $15.00, 1 of 5 would buy (20%)"]
+    expect tab.texts(css(".profit-reading")) == ["At $15.00, it loses $175.00"]
+  })
+}
 
 test "what isn't a price gets a message, and no sums" {
   play(() => {
@@ -61,6 +75,28 @@ test "on a phone, the box stays put when its sums give way to the message" {
     before = tab.bounding_box(box)
     tab.type(box, "0")
     expect messages(tab) == [not_a_price] and tab.bounding_box(box) == before
+  })
+}
+
+test "a price that was only tried gets no notice when the buyer switches tabs" {
+  play(() => {
+    buyer = signed_in("buyer")
+    tab = profit_tab(buyer, add_mug(buyer))
+    tab.type("Try a price", "45")
+    tab.click(role(:tab, each("Answers", "Demand")))
+    expect not tab.is_visible("Dismiss")
+  })
+}
+
+test "a tried price gets no notice when new data takes its box away" {
+  play(() => {
+    buyer = signed_in("buyer")
+    mug = add_mug(buyer)
+    tab = profit_tab(buyer, mug)
+    tab.type("Try a price", each("45", "abc"))
+    delete_sample(buyer, mug)
+    expect becomes_true(15s, () => tab.is_visible("Back to the counter"))
+    expect not tab.is_visible("Dismiss")
   })
 }
 

@@ -1,9 +1,12 @@
-// Scenes in which the buyer types costs, and then goes where a visitor may be looking on.
+// A typed cost is shown only on its form's screen, and is never stored on the device.
 import calls { Edit }
 import test_tabs { BrowserTab, TabStorageArea, css, open_tab, role }
-import server/scenarios { becomes_true, wait }
+import server/scenarios { wait }
 import ../share/costs { Costs }
-import ./helpers { add_mug, add_sample, delete_sample, details_for, end_session, invited, profit_tab, report_all, sign_in_by_form, signed_in, usual_costs }
+import ./helpers {
+  add_sample, add_tote, delete_sample, details_for, end_session, invited, quoted_tote, report_all,
+  sign_in_by_form, signed_in, usual_costs,
+}
 import ./main { play }
 import ./samples
 
@@ -47,13 +50,27 @@ test "typing that's lost on the way back from Settings isn't quoted at the count
   })
 }
 
-test "a price that was only tried gets no notice when the buyer switches tabs" {
+test "costs that were typed and not saved aren't kept on the device" {
   play(() => {
     buyer = signed_in("buyer")
-    tab = profit_tab(buyer, add_mug(buyer))
-    tab.type("Try a price", "45")
-    tab.click(role(:tab, each("Answers", "Demand")))
-    expect not tab.is_visible("Dismiss")
+    mug = add_sample(buyer, "Mug")
+    tab = buyer.open_tab(each("/samples/{mug}/edit", "/samples/new"))
+    tab.type("Setup cost", "4321")
+    wait(5s)
+    tab.reload()
+    expect not tab.value("Setup cost").contains("4321")
+  })
+}
+
+test "a quote that was typed and not saved isn't kept on the device" {
+  play(() => {
+    buyer = signed_in("buyer")
+    tab = buyer.open_tab("/samples/{add_tote(buyer, quoted_tote)}/edit")
+    tab.type("Minimum order (optional)", "123")
+    tab.type("Break 2 quantity", "4321")
+    wait(5s)
+    tab.reload()
+    expect tab.value("Minimum order (optional)") == "50" and not tab.screen().contains("4321")
   })
 }
 
@@ -177,18 +194,6 @@ test "typing that can go back in its form still does" {
     tab.click("the shop's currency")
     tab.back()
     expect tab.value("Unit cost") == "6.66" and not tab.is_visible("Dismiss")
-  })
-}
-
-test "a tried price gets no notice when new data takes its box away" {
-  play(() => {
-    buyer = signed_in("buyer")
-    mug = add_mug(buyer)
-    tab = profit_tab(buyer, mug)
-    tab.type("Try a price", each("45", "abc"))
-    delete_sample(buyer, mug)
-    expect becomes_true(15s, () => tab.is_visible("Back to the counter"))
-    expect not tab.is_visible("Dismiss")
   })
 }
 

@@ -1,7 +1,11 @@
+// The shop has one currency, which the buyer chooses before any answer is saved.
+import calls { Edit }
 import test_tabs { css, role }
 import server/scenarios { wait }
+import ../share/money { Currency }
 import ./helpers { add_sample, invited, report_all, signed_in }
 import ./main { play }
+import ./shop
 
 with scenarios, test_tabs
 
