@@ -6,7 +6,10 @@ import ../share/costs { PriceBreak }
 import ../share/money { Price }
 import ./cards
 import ./forecasts
-import ./helpers { add_sample, add_tote, details_for, id_of, invited, plain_tote, quoted_tote, report_all, signed_in, usual_costs }
+import ./helpers {
+  add_sample, add_tote, details_for, id_of, invited, plain_tote, quoted_tote, report_all, signed_in,
+  usual_costs,
+}
 import ./main { play }
 import ./people
 import ./samples { Details }

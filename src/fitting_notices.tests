@@ -68,7 +68,7 @@ test "Undo covers no control, at any width and wherever the pad has been scrolle
   })
 }
 
-test "nor does a warning that comes with it" {
+test "on a phone, Undo and the notice of a double tap or a lost answer together cover no control" {
   set_time_limit(3m)
   play(() => {
     tab = till(width: 360, description_size: each(0, 150, 500))

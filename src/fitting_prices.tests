@@ -4,7 +4,10 @@ import test_tabs { BoundingBox, BrowserTab, css, role }
 import server/scenarios { TestClient }
 import ../share/costs { Costs }
 import ../share/money { Currency, Money, Price }
-import ./helpers { add_largest_loss, add_sample, add_tote, are_apart_within, headline, offers, open_on_device, profit_tab, quoted_tote, report_all, signed_in }
+import ./helpers {
+  add_largest_loss, add_sample, add_tote, are_apart_within, headline, offers, open_on_device,
+  profit_tab, quoted_tote, report_all, signed_in,
+}
 import ./main { play }
 import ./shop
 
@@ -39,7 +42,7 @@ test "eight prices in francs fit the pad, and a tap records the one that it show
   })
 }
 
-test "so do dollars in a British browser, and the highest prices" {
+test "dollars in a British browser fit the pad, as do the highest prices in francs" {
   play(() => {
     (currency, language, prices, last) = each(
       (Currency.usd, "en-GB", everyday_prices, "US$24.90"),
@@ -152,7 +155,7 @@ test "any prices can be read whole, in any currency and at any width" (
   })
 }
 
-test "so can the least and the most that the limits allow, and a long break-even range" {
+test "the least and the most that the limits allow fit the pad and the charts of a phone" {
   set_time_limit(2m)
   play(() => {
     buyer = buyer_with(:chf)

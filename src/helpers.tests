@@ -5,7 +5,9 @@
 // the result, or fails as it would on the page. `post_call` returns the whole reply.
 import calls { Edit, Seen }
 import test_tabs { BoundingBox, BrowserTab, css, open_blank_tab }
-import server/scenarios { Checkpoint, TestClient, anonymous, as_user, becomes_true, checkpoint, last_as_reply }
+import server/scenarios {
+  Checkpoint, TestClient, anonymous, as_user, becomes_true, checkpoint, last_as_reply,
+}
 import ../share/costs { Costs, PriceBreak, SetupCost }
 import ../share/demand { Offer }
 import ../share/money { Price }

@@ -3,7 +3,10 @@ import test_server
 import test_tabs { BoundingBox, BrowserTab, css, open_blank_tab, open_tab }
 import server/scenarios { becomes_true, wait }
 import ../share/demand { Offer }
-import ./helpers { add_sample, at_the_till, delete_sample, end_session, enter, invited, offers, report_all, shows, sign_in_by_form, signed_in }
+import ./helpers {
+  add_sample, at_the_till, delete_sample, end_session, enter, invited, offers, report_all, shows,
+  sign_in_by_form, signed_in,
+}
 import ./main { play }
 import ./samples
 
@@ -231,7 +234,7 @@ fn lose_three_with_the_session(mug: Str) -> BrowserTab {
   tab
 }
 
-test "answers that are lost with the session are named, however she comes to sign in again" {
+test "answers that are lost with the session are named, however staff come to sign in again" {
   play(() => {
     buyer = signed_in("buyer")
     mug = add_sample(buyer, "Mug")
@@ -248,7 +251,7 @@ test "answers that are lost with the session are named, however she comes to sig
   })
 }
 
-test "a colleague who signs in first isn't shown them, and they wait for her" {
+test "lost answers wait for whoever reported them, and a colleague who signs in isn't shown them" {
   play(() => {
     (mug, _) = (add_sample(signed_in("buyer"), "Mug"), invited("bo"))
     tab = lose_three_with_the_session(mug)
@@ -293,7 +296,7 @@ fn spend(tab: BrowserTab, sight: Sight, time: Duration) {
   }
 }
 
-test "the next page has a notice exactly if it wasn't dismissed, nor in plain view for 10 seconds" (
+test "a notice of a lost answer comes back unless it was dismissed or in plain view for 10 seconds" (
   is_undo: Bool,
   spells: Spells,
   ending: Ending,
@@ -400,7 +403,7 @@ test "dismissing one of two notices that read the same leaves the other for the 
   })
 }
 
-test "a doubt that was read in one tab doesn't stand for later news in a hidden one" {
+test "an answer that was read of as in doubt is named again if a hidden tab learns that it's lost" {
   play(() => {
     (buyer, ann) = (signed_in("buyer"), invited("ann"))
     mug = add_sample(buyer, "Mug")

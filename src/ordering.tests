@@ -3,7 +3,10 @@
 import test_tabs { BrowserTab, css }
 import server/scenarios { TestClient }
 import ../share/costs { Costs, PriceBreak, Quantity, UnitCost }
-import ./helpers { add_largest_loss, add_mug, add_sample, add_tote, change_costs, dot_position, downloaded_lines, headline, plain_tote, profit_tab, quoted_tote, report_all, signed_in, vase_costs }
+import ./helpers {
+  add_largest_loss, add_mug, add_sample, add_tote, change_costs, dot_position, downloaded_lines,
+  headline, plain_tote, profit_tab, quoted_tote, report_all, signed_in, vase_costs,
+}
 import ./main { play }
 
 with scenarios, test_tabs

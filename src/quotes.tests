@@ -99,7 +99,7 @@ fn add_breaks(tab: BrowserTab, rows: [(Str, Str)]) {
   }
 }
 
-test "the buyer adds a sample with a quote, changes that, and removes it" {
+test "the buyer adds a sample with a quote, changes the quote, and removes it" {
   play(() => {
     buyer = signed_in("buyer")
     tab = buyer.open_tab("/samples/new")

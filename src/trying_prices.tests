@@ -41,7 +41,7 @@ test "the buyer tries a price between two answers, and sees the sums" {
   })
 }
 
-test "what isn't a price gets a message, and no sums" {
+test "what isn't a price gets a message under Try a price, and no sums" {
   play(() => {
     tab = mug_tab()
     tab.type(box, each("$15", "12,50", "0", "15.005", "abc"))
@@ -67,7 +67,7 @@ test "a German browser may write a price with a comma" {
   })
 }
 
-test "on a phone, the box stays put when its sums give way to the message" {
+test "on a phone, Try a price stays put when its sums give way to a message" {
   play(() => {
     tab = mug_tab()
     tab.resize(360, 740)
@@ -133,7 +133,7 @@ fn answer_at(price: Money) -> List<Text> {
   [at, "{sign}${earned.abs()}", at, "${earned.abs()}", at, "{buyers} of 5"]
 }
 
-test "whatever the buyer does, the figures are for what's in the box or is pointed at" (
+test "whatever the buyer does, Try a price answers for the price that's typed or pointed at" (
   steps: Steps,
 ) {
   set_time_limit(3m)

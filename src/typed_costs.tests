@@ -172,7 +172,7 @@ test "however a sample's form is left, no other screen shows a cost, and none is
   })
 }
 
-test "a cost isn't added to a quote that was already showing" {
+test "a typed cost isn't added to a notice that was already quoting lost typing" {
   play(() => {
     buyer = signed_in("buyer")
     tab = buyer.open_tab("/samples/{add_sample(buyer, "Mug")}")
@@ -187,7 +187,7 @@ test "a cost isn't added to a quote that was already showing" {
   })
 }
 
-test "typing that can go back in its form still does" {
+test "a typed cost is put back in its form when the buyer follows a link and goes Back" {
   play(() => {
     tab = signed_in("buyer").open_tab("/samples/new")
     tab.type("Unit cost", "6.66")
@@ -197,7 +197,7 @@ test "typing that can go back in its form still does" {
   })
 }
 
-test "an answer that was typed and never recorded is still quoted" {
+test "an answer that was typed and never recorded is quoted, if no sample's form was opened" {
   play(() => {
     mug = add_sample(signed_in("buyer"), "Mug")
     tab = (if each(false, true) { invited("ann") } else { signed_in("buyer") }).open_tab(
