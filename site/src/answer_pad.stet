@@ -1,5 +1,4 @@
 // Where staff report an answer. They may have a queue, so most answers take one tap.
-import calls { CallError }
 import widgets/dialog
 import widgets/toasts
 import ../../share/demand { Offer }
@@ -7,34 +6,11 @@ import ../../share/money { Price }
 import ../../src/answers
 import ../../src/samples { Sample }
 import ./amounts { MoneyField, offer_text }
-import ./lasting_notices
+import ./double_taps { Tap, is_double }
+import ./reporting
 import ./usual_prices
 
 data Recorded { id: Text, offer: Offer }
-
-// Several answers may be on their way, and staff may have moved on, so a notice names its own.
-fn answer_text(sample: Sample, offer: Offer) -> Text {
-  "{offer_text(offer, sample.currency)} for {sample.product.name}"
-}
-
-fn is_in_doubt(error: CallError) -> Bool { error.kind is :uncertain | :failed }
-
-// The Undo button has gone by now, so it's no use saying to try again.
-fn still_counted_text(answer: Str, error: CallError) -> Text {
-  advice = if error.kind is :forbidden { error.message } else { "Remove it under Answers." }
-  "Still counted: {answer}. {advice}"
-}
-
-data Tap { offer: Offer, time_stamp: F64 }
-
-const double_tap_ms = 500.0
-
-// A mouse counts its own clicks, but a finger or a key may not.
-fn is_double(previous: Tap?, offer: Offer, event: PointerEvent) -> Bool {
-  is_mouse = event.click_count > 0 and not event.touch and not event.pen
-  if is_mouse { return event.click_count > 1 }
-  previous is some(it) and it.offer == offer and event.time_stamp - it.time_stamp < double_tap_ms
-}
 
 pub view AnswerPad(sample: Sample) {
   // This is a var so that a colleague's answer can't move a button from under someone's finger.
@@ -69,16 +45,7 @@ pub view AnswerPad(sample: Sample) {
   action send(offer: Offer, visitor: Int) {
     queue if running for visitor
 
-    answer = answer_text(sample, offer)
-    doubt = "May not be counted: {answer}. Look under Answers before you report it again."
-    warning = lasting_notices.leave_for_next_page(doubt)
-    id = await Server.answers.report(sample.id, offer) catch error {
-      notice = if is_in_doubt(error) { doubt } else { "Not counted: {answer}. {error.message}" }
-      lasting_notices.show(warning, notice)
-      return
-    }
-
-    warning.withdraw()
+    id = await reporting.report(sample, offer) else return
     if visitor == @visitors { @latest = Recorded { id, offer } }
   }
 
@@ -87,8 +54,8 @@ pub view AnswerPad(sample: Sample) {
     restart on @latest
 
     answer = @latest else return
-    notice = "Recorded: {offer_text(answer.offer, sample.currency)}"
-    if await toasts.show_with_button(notice, "Undo", kind: :success) {
+    recorded = "Recorded: {offer_text(answer.offer, sample.currency)}"
+    if await toasts.show_with_button(recorded, "Undo", kind: :success) {
       undo(answer.id, answer.offer)
     }
   }
@@ -96,18 +63,7 @@ pub view AnswerPad(sample: Sample) {
   action undo(id: Text, offer: Offer) {
     queue if running for id
 
-    answer = answer_text(sample, offer)
-    doubt = "May still be counted: {answer}. Look under Answers, and remove it if it's there."
-    warning = lasting_notices.leave_for_next_page(doubt)
-    await Server.answers.remove(sample.id, id) catch error {
-      // If it isn't found, the buyer has already removed it or its sample.
-      if error.kind is not :not_found {
-        notice = if is_in_doubt(error) { doubt } else { still_counted_text(answer, error) }
-        return lasting_notices.show(warning, notice)
-      }
-    }
-
-    warning.withdraw()
+    await reporting.take_back(sample, id, offer)
   }
 
   // Returns false if the person would rather correct the price.
