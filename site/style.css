@@ -57,13 +57,19 @@
 .gain { color: var(--success) }
 .loss { color: var(--destructive) }
 
+/* There are three lists of notices: the toasts, Stet's own #notices, and those of Stet's that
+   private_notices.stet rewords. All of them are placed here. */
+
 /* A notice may list any number of addresses, each of which is one long word. */
 .toast { max-height: 50dvh; overflow-y: auto; overflow-wrap: anywhere; align-items: safe center }
 
-/* A notice of a lost answer has only its ×. */
+/* A notice of a lost answer has only its ×. notice_toasts.stet says why it has an empty button. */
 .toast > button:empty { display: none }
 
-/* Stet's own notices keep to the left of ours, so that neither hides the other. */
+/* The reworded notices go above Stet's own. */
+.private-notices { position: fixed; z-index: 100; inset: auto 1rem 5.25rem; display: grid; gap: 0.5rem; width: fit-content; margin-inline: auto }
+
+/* Stet's own notices keep to the left of the toasts, so that neither hides the other. */
 @media (width > 48rem) {
   #notices { right: 23rem; max-width: calc(100vw - 24rem) }
 }
@@ -71,6 +77,8 @@
 /* At this width the look has the navigation along the bottom, and the pad may be scrolled to anywhere
    above it. So notices go over the app's name, short of Sign out, and two lines fit within the top bar. */
 @media (width <= 48rem) {
-  .toasts { --toasts-inset: -0.25rem 5.75rem auto 0.5rem; width: auto }  /* The list begins with a gap of 0.5rem. */
+  .toasts, .private-notices { --over-the-name: var(--top) 5.75rem auto 0.5rem; width: auto }
+  .toasts { --top: -0.25rem; --toasts-inset: var(--over-the-name) }  /* The list begins with a gap of 0.5rem. */
+  .private-notices { --top: 0.25rem; inset: var(--over-the-name) }
   .toast { min-height: 2.75rem; padding-block: 0.25rem; line-height: 1.2 }
 }
