@@ -1,4 +1,4 @@
-// The buyer's forms for adding a sample and editing one.
+// The buyer's screens for adding a sample and editing one, and the form that they share.
 import calls
 import editing { Draft }
 import icons { Icon }
@@ -14,77 +14,79 @@ import ./layout { Field, Shell }
 import ./private_notices { HasCosts, cost_form }
 import ./quote_fields { QuoteFields }
 
-// Both forms say `data-never-store`, since staff may use the same device afterward.
 view NewSampleScreen() at "/samples/new" in Shell {
   live is_buyer = await Server.account.is_buyer()
   live currency = await Server.shop.currency()
-  var draft = Draft<Details>.blank()
 
   <title>"Add a sample"</title>
   <h1>"Add a sample"</h1>
   if @is_buyer {
-    <form
-      id={cost_form}
-      data-never-store=""
-      edits={edit @draft}
-      key={1}
-      on.submit={
-        quote_fields.settle_breaks(edit @draft.costs, @currency)
-        id = await Server.samples.add(form)
-        router.push("/samples/{id}")
-      }
-    >
-      <DetailsFields details={edit @draft} currency={@currency}/>
-      <p class="muted">
-        "Amounts are in "
-        <a href="/account">"the shop's currency"</a>
-        ", which is {@currency.code}."
-      </p>
-      <footer>
-        <button type="button" on.click={router.push("/")}>"Cancel"</button>
-        <button class="primary">"Put on the counter"</button>
-      </footer>
-    </form>
+    <DetailsForm saved={none} currency={@currency}/>
   } else {
     <p class="alert">"Only the shop's buyer can add a sample."</p>
   }
 }
 
 view EditSampleScreen(id: Text) at "/samples/{id}/edit" in Shell {
-  live saved = await Server.samples.details(id)
+  live details = await Server.samples.details(id)
   live currency = await Server.shop.currency()
-  var draft = Draft.of(@saved)
 
-  <title>"Edit {@saved.product.name}"</title>
-  <h1>"Edit {@saved.product.name}"</h1>
+  <title>"Edit {@details.product.name}"</title>
+  <h1>"Edit {@details.product.name}"</h1>
+  <DetailsForm saved={SavedSample { id, details: @details }} currency={@currency}/>
+}
+
+data SavedSample { id: Text, details: Details }
+
+// Edits `saved`, or adds a sample if that's none. This is the only form that has costs in it, so
+// only this has to keep them private. `data-never-store` keeps them off a device that staff may use
+// next, and its id and `HasCosts` keep them out of Stet's notices.
+view DetailsForm(saved: SavedSample?, currency: Currency) {
+  var draft = Draft.of(copy saved?.details)
+
+  fn cancel() {
+    router.push(if saved is some(sample) { "/samples/{sample.id}" } else { "/" })
+  }
+
   <form
     id={cost_form}
     data-never-store=""
     edits={edit @draft}
-    key={id}
+    key={saved?.id}
     on.submit={
-      quote_fields.settle_breaks(edit @draft.costs, @currency)
-      await Server.samples.update(id, form)
-      router.push("/samples/{id}")
+      quote_fields.refuse_wrong_breaks(@draft.costs, currency)
+      quote_fields.drop_blank_breaks(edit @draft.costs)
+      if saved is some(sample) {
+        await Server.samples.update(sample.id, form)
+        router.push("/samples/{sample.id}")
+      } else {
+        id = await Server.samples.add(form)
+        router.push("/samples/{id}")
+      }
     }
   >
-    <DetailsFields details={edit @draft} currency={@currency}/>
+    <HasCosts/>
+    <div class="columns">
+      <ProductFields product={edit @draft.product}/>
+      <div class="stack">
+        <CostFields costs={edit @draft.costs} currency={currency}/>
+        <QuoteFields costs={edit @draft.costs} currency={currency}/>
+      </div>
+    </div>
+    if saved is none {
+      <p class="muted">
+        "Amounts are in "
+        <a href="/account">"the shop's currency"</a>
+        ", which is {currency.code}."
+      </p>
+    }
     <footer>
-      <button type="button" on.click={router.push("/samples/{id}")}>"Cancel"</button>
-      <button class="primary">"Save"</button>
+      <button type="button" on.click={cancel()}>"Cancel"</button>
+      <button class="primary">
+        if saved is none { "Put on the counter" } else { "Save" }
+      </button>
     </footer>
   </form>
-}
-
-view DetailsFields(edit details: Draft<Details>, currency: Currency) {
-  <HasCosts/>
-  <div class="columns">
-    <ProductFields product={edit @details.product}/>
-    <div class="stack">
-      <CostFields costs={edit @details.costs} currency={currency}/>
-      <QuoteFields costs={edit @details.costs} currency={currency}/>
-    </div>
-  </div>
 }
 
 view ProductFields(edit product: Draft<Product>) {

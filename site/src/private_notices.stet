@@ -38,13 +38,19 @@ pub view PrivateNotices() {
     if @cost_forms_open == 0 or Server.session_ended {
       <Notices class="alert warning">
         view show(notice) {
-          if notice.form == cost_form and notice.text.bytes.any(byte => byte.is_digit()) {
+          if may_give_a_cost(notice) {
             <Reworded notice={notice}>"What you typed for a sample wasn't saved."</Reworded>
           }
         }
       </Notices>
     }
   </div>
+}
+
+// An error can give a cost or a quantity only in digits. One that has none, such as that the server
+// can't be reached, is left as it is, since it says why nothing was saved.
+fn may_give_a_cost(error: Notice) -> Bool {
+  error.form == cost_form and error.text.bytes.any(byte => byte.is_digit())
 }
 
 view Reworded(notice: Notice, children: view()) {

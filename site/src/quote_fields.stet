@@ -66,9 +66,10 @@ fn is_blank(row: Draft<PriceBreak>) -> Bool {
   row.quantity.text().is_blank() and row.unit.text().is_blank()
 }
 
-// Stops a form at the first break that's wrong, and otherwise drops those that are blank. `Costs`
-// refuses the same breaks, but can't say which one it is.
-pub fn settle_breaks(edit costs: Draft<Costs>, currency: Currency) {
+// Stops a form at the first break that's wrong. `Costs` refuses the same breaks, but can't say
+// which one it is. Call this before `drop_blank_breaks`, so that a refusal leaves every row in its
+// place.
+pub fn refuse_wrong_breaks(costs: Draft<Costs>, currency: Currency) {
   // If the minimum or the unit cost can't be read, the form says so at that field.
   var quantity_before = costs.minimum.value(), unit_before = costs.unit.value()
   var quantity_name: Text = "the minimum order", unit_name: Text = "the unit cost"
@@ -94,6 +95,6 @@ pub fn settle_breaks(edit costs: Draft<Costs>, currency: Currency) {
     (quantity_before, unit_before) = (quantity, unit)
     (quantity_name, unit_name) = ("break {at + 1}'s quantity", "break {at + 1}'s cost")
   }
-
-  costs.breaks.retain(row => not is_blank(row))
 }
+
+pub fn drop_blank_breaks(edit costs: Draft<Costs>) { costs.breaks.retain(row => not is_blank(row)) }
