@@ -5,7 +5,8 @@ const enough_buyers = 5
 
 pub type Doubt = few_buyers(Size) | few_asked
 
-// `best_buyers` would buy at the best price, and is none if no price is named.
+// `best_buyers` would buy at the best price, and is none if no price is named. Before anyone is
+// asked, there's no estimate to doubt.
 pub fn about(asked: Size, best_buyers: Size?) -> Doubt? {
   claim (result is not none) == (1 <= asked < 30 or (best_buyers is some(buyers) and buyers < 5))
 

@@ -38,11 +38,14 @@ spec fn Card.is_right_for(self, db: State, user: User) -> Bool {
   }
 }
 
+// The counter differs from Compare on purpose, since its badge tells staff where to ask next. So a
+// sample that nobody has been asked about has it, though there's no estimate yet for Compare to
+// doubt. One that's off the counter doesn't, since it can take no answers.
 fn needs_answers(sample: Sample, costs: Costs) -> Bool {
   demand = sample.demand
   best_buyers = profit.best_price(demand, costs).map(price => demand.buyers_at(price))
-  sample.is_on_counter
-    and (demand.asked == 0 or doubts.about(demand.asked, best_buyers) is not none)
+  is_unasked = demand.asked == 0
+  sample.is_on_counter and (is_unasked or doubts.about(demand.asked, best_buyers) is not none)
 }
 
 fn card_for(db: State, user: User, sample: Sample) -> Card {

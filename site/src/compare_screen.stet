@@ -24,7 +24,7 @@ data ForecastRow {
   profit: Money?,
   profit_text: Text,
   break_even: Text,
-  caution: Text?,
+  badge: Text?,
 }
 
 ForecastRow is fields.Fields
@@ -48,7 +48,7 @@ fn ForecastRow.new(forecast: Forecast) -> ForecastRow {
     } else {
       verdict.break_even_ranges(forecast).join(", ")
     },
-    caution: if verdict.caution(forecast) is not none { verdict.needs_more_answers } else { none },
+    badge: if verdict.caution(forecast) is not none { verdict.needs_more_answers } else { none },
   }
 }
 
@@ -56,7 +56,7 @@ view CompareScreen() at "/compare" in Shell {
   live all_forecasts = await Server.forecasts.list()
   live rows = @all_forecasts.map(forecast => ForecastRow(forecast))
   live columns = [
-    data_table.column("name", "Sample", cell_class: "wrap", also_shows: ["caution"]),
+    data_table.column("name", "Sample", cell_class: "wrap", also_shows: ["badge"]),
     data_table.column("place", "Counter", filter: true),
     data_table.column("asked", "Asked"),
     data_table.column("price", "Price", also_shows: ["price_text"]),
@@ -86,7 +86,7 @@ view ForecastCell(row: ForecastRow, field: Str) {
   match field {
     "name" => {
       <a class="row-link" href="/samples/{row.id}?tab=profit">{row.name}</a>
-      if row.caution is some(caution) { " " <span class="badge warning">{caution}</span> }
+      if row.badge is some(label) { " " <span class="badge warning">{label}</span> }
     }
     "place" => "{row.place}"
     "asked" => "{row.asked.with_commas()}"

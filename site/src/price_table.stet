@@ -2,9 +2,9 @@
 import fields
 import extra/data_table
 import ../../share/money { Money }
-import ../../share/profit
 import ../../src/forecasts { Forecast }
 import ./amounts
+import ./verdict
 
 // The table sorts by `order`, and draws its text.
 data PriceRow { price: Money, buyers: Int, sales: Int, order: Int, order_text: Text, profit: Money }
@@ -13,7 +13,7 @@ PriceRow is fields.Fields
 
 fn rows_of(forecast: Forecast) -> List<PriceRow> {
   forecast.sample.demand.steps.map(step => {
-    estimate = profit.estimate(forecast.sample.demand, forecast.costs, step.price)
+    estimate = verdict.estimate_at(forecast, step.price)
     PriceRow {
       price: step.price,
       buyers: step.buyers,
@@ -28,6 +28,7 @@ fn rows_of(forecast: Forecast) -> List<PriceRow> {
 pub view PriceTable(forecast: Forecast) {
   live currency = forecast.sample.currency
   live asked = forecast.sample.demand.asked
+  live best_price = verdict.called_best(forecast)?.price
   live columns = [
     data_table.column("price", "Price"),
     data_table.column("buyers", "Would buy"),
@@ -41,7 +42,7 @@ pub view PriceTable(forecast: Forecast) {
     view cell(row, field) {
       match field {
         "price" => {
-          if row.price == forecast.best?.price and row.profit >= 0 {
+          if row.price == @best_price {
             <span class="badge success">"Best"</span> " "
           }
           "{amounts.full(row.price, @currency)}"

@@ -1,7 +1,6 @@
 // The buyer's view of one sample: its best price, where it breaks even, and the sums behind those.
 import icons { Icon }
 import ../../share/money { Price }
-import ../../share/profit
 import ../../share/profit { Estimate }
 import ../../src/forecasts { Forecast }
 import ./amounts { MoneyField }
@@ -88,12 +87,11 @@ view Outlook(forecast: Forecast, best: Estimate) {
 
 view Headline(forecast: Forecast, best: Estimate) {
   live currency = forecast.sample.currency
-  live is_loss = best.profit < 0
 
   <dl class="stats">
     <div>
       <dt>
-        if @is_loss { "Smallest loss at" } else { "Best price" }
+        if verdict.called_best(forecast) is none { "Smallest loss at" } else { "Best price" }
       </dt>
       <dd>{amounts.full(best.price, @currency)}</dd>
     </div>
@@ -133,7 +131,7 @@ view ProfitCard(forecast: Forecast, price: Price?, edit cursor: Cursor) {
       </h2>
       <p class="profit-reading">
         if price is some(marked) {
-          earned = profit.estimate(forecast.sample.demand, forecast.costs, marked).profit
+          earned = verdict.estimate_at(forecast, marked).profit
           "At " <strong>{amounts.full(marked, @currency)}</strong>
           if earned < 0 { ", it loses " } else { ", it earns " }
           <strong>{amounts.full(earned.abs(), @currency)}</strong>
@@ -149,7 +147,7 @@ view ProfitCard(forecast: Forecast, price: Price?, edit cursor: Cursor) {
 view Sums(forecast: Forecast, price: Price) {
   live costs = forecast.costs
   live currency = forecast.sample.currency
-  live estimate = profit.estimate(forecast.sample.demand, @costs, price)
+  live estimate = verdict.estimate_at(forecast, price)
   live order = @estimate.order
 
   <dl class="sums">

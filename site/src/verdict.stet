@@ -1,9 +1,22 @@
-// Puts a forecast into words.
+// How the page reads a forecast, and puts it into words.
 import ../../share/break_even { PriceRange }
 import ../../share/doubts
-import ../../share/money { Currency }
+import ../../share/money { Currency, Price }
+import ../../share/profit
+import ../../share/profit { Estimate }
 import ../../src/forecasts { Forecast }
 import ./amounts
+
+pub fn estimate_at(forecast: Forecast, price: Price) -> Estimate {
+  profit.estimate(forecast.sample.demand, forecast.costs, price)
+}
+
+// Returns the estimate at the price that's called the best, if any is. A named price that loses
+// money is only the smallest loss.
+pub fn called_best(forecast: Forecast) -> Estimate? {
+  named = try forecast.best
+  if named.profit >= 0 { named } else { none }
+}
 
 pub fn break_even_ranges(forecast: Forecast) -> List<Text> {
   if forecast.break_even.is_empty() { return ["At no price"] }

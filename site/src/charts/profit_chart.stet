@@ -1,10 +1,10 @@
 // Estimated profit along the staircase. It climbs along each step, and drops at the step's edge.
 import locale
 import ../../../share/money { Money, Price }
-import ../../../share/profit
 import ../../../share/profit { Estimate }
 import ../../../src/forecasts { Forecast }
 import ../amounts
+import ../verdict
 import ./axis
 import ./plot { Cursor, Curve, Marker, Plot, price_axis }
 
@@ -12,17 +12,17 @@ import ./plot { Cursor, Curve, Marker, Plot, price_axis }
 // cost, since the deep losses below that would squash the rest of the chart. No range begins lower,
 // and the named price is a step's own.
 fn corners(forecast: Forecast) -> List<Estimate> {
-  (demand, costs) = (forecast.sample.demand, forecast.costs)
+  steps = forecast.sample.demand.steps
   var estimates = List<Estimate>()
-  for at, step in demand.steps {
-    edge = profit.estimate(demand, costs, step.price)
+  for at, step in steps {
+    edge = verdict.estimate_at(forecast, step.price)
     start = if at == 0 {
       edge.order.unit.units.clamp(1, step.price.units)
     } else {
-      demand.steps[at - 1].price.units + 1
+      steps[at - 1].price.units + 1
     }
 
-    estimates.push(profit.estimate(demand, costs, Money.units(start)))
+    estimates.push(verdict.estimate_at(forecast, Money.units(start)))
     estimates.push(edge)
   }
 
@@ -57,7 +57,7 @@ pub view ProfitChart(forecast: Forecast, marked: Price?, edit cursor: Cursor) {
       <Curve class="above" points={@points} base={@y.down(0)}/>
       <Curve class="below" points={@points} base={@y.down(0)}/>
     </div>
-    if forecast.best is some(best) and best.profit >= 0 {
+    if verdict.called_best(forecast) is some(best) {
       <span
         class="best"
         style.--across="{@x.across(best.price.units)}cqw"
@@ -67,7 +67,7 @@ pub view ProfitChart(forecast: Forecast, marked: Price?, edit cursor: Cursor) {
       </span>
     }
     if marked is some(price) {
-      earned = profit.estimate(@sample.demand, forecast.costs, price).profit
+      earned = verdict.estimate_at(forecast, price).profit
       <Marker at={(@x.across(price.units), @y.down(earned.units))}/>
     }
   </Plot>
