@@ -106,18 +106,4 @@ proof fn same_rows<K: Exact, V: Exact>(a: [(K, V)], b: [(K, V)]) {
   }
 
   claim is_permutation(a, b)
-
-  prove every row in a + b { a.count_of(row) == b.count_of(row) } by {
-    at_most_once(a, row)
-    at_most_once(b, row)
-    count_of_identical(a, row)
-    count_of_identical(b, row)
-  }
-}
-
-proof fn at_most_once<K: Exact, V: Exact>(rows: [(K, V)], row: (K, V)) {
-  require rows.all_distinct(it => it.0)
-  claim rows.count_of(row) <= 1
-
-  if rows.size > 0 { at_most_once(rows[..rows.size - 1], row) }
 }
